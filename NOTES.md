@@ -1,0 +1,23 @@
+# Notes
+
+## Open questions about the spec
+SPEC.md gives no grammar and no sample, so the format is the one that legacy/ writes. Check these
+guesses against the real runner.
+
+- **Can a test write while one of its subtests runs?** Taken as no: a subtest runs on its parent's
+  worker, and the parent waits. The old reader assumes the same, and the two have to match.
+- **Can one test run twice at once?** Only if both starts name their workers, and the workers differ.
+  Otherwise a second start means that the first attempt is over, and it counts as interrupted.
+- **Whose crash is a crash line that names no worker?** The whole runner's, as it was before there
+  were workers. It interrupts every open test.
+- **Can a test print a marker?** The format has no escapes, so a line that is exactly a marker is
+  taken as one.
+- **Should a successful retry fail the build?** It has an exit code of its own, so CI can choose.
+
+## Rules that must always hold
+1. A test is never reported as passed without a finishing marker of its own.
+2. Every line of the report comes out exactly once, byte for byte.
+3. If several tests could have written a line, all of them are named.
+4. A successful retry never erases the earlier failure.
+5. Every test that a crash left unfinished is named.
+6. On a sequential run, the transcripts and outcomes are the old reader's.
