@@ -1,0 +1,88 @@
+// The report format: splits a report into lines, and recognizes the markers.
+
+// A test's full name, such as TestCart/coupon. Like the rest of a report, it needn't be UTF-8.
+pub type Name = List<u8>
+
+// A worker's name, such as w2.
+pub type Worker = Text
+
+pub table Finish | marker: Str {
+  passed         | "--- PASS: "
+  failed         | "--- FAIL: "
+  skipped        | "--- SKIP: "
+}
+
+pub type Event = run(Name) | retry(Name) | finish(Name, Finish) | crash | message
+
+pub data Line {
+  bytes: List<u8>,  // Exactly what the report had, with its line ending.
+  worker: Worker?,
+  event: Event,
+}
+
+const indent_width = 4
+
+pub fn parse(report: [u8]) -> List<Line> {
+  // The lines make up the report, with nothing lost, added or moved.
+  claim result.flat_map(line => line.bytes) == report
+
+  var lines = List<Line>(), from = 0
+  while from < report.size {
+    invariant lines.flat_map(line => line.bytes) == report[..from]
+
+    end = if report[from..].find('\n') is some(at) { from + at + 1 } else { report.size }
+    lines.push(parse_line(report[from..end]))
+    from = end
+  }
+
+  lines
+}
+
+pub fn parent_name(name: [u8]) -> [u8]? { name[..try name.find_last('/')] }
+
+fn parse_line(bytes: [u8]) -> Line {
+  claim result.bytes == bytes
+
+  without_lf = bytes.strip_suffix("\n") else bytes
+  text = without_lf.strip_suffix("\r") else without_lf
+  (worker, rest) = cut_worker(text)
+    else return Line { bytes, worker: none, event: parse_event(text) }
+  Line { bytes, worker, event: parse_event(rest) }
+}
+
+// Only a tag like "[w2] " names a worker, so that "[INFO] " stays part of a message.
+fn cut_worker(text: [u8]) -> (Worker, [u8])? {
+  (number, rest) = (try text.strip_prefix("[w")).cut(']')
+  if not is_digits(number) { return none }
+  ("w{try number.utf8()}", try (try rest).strip_prefix(" "))
+}
+
+fn parse_event(text: [u8]) -> Event {
+  if text.starts_with("!!! CRASH: ") { return :crash }
+
+  indent = text.skip(0, " ")
+  body = text[indent..]
+  if body.strip_prefix("=== RUN   ") is some(name) and fits(name, indent) { return :run(name) }
+  if body.strip_prefix("=== RETRY ") is some(name) and fits(name, indent) { return :retry(name) }
+  for finish in Finish.all {
+    rest = body.strip_prefix(finish.marker) else continue
+    if strip_duration(rest) is some(name) and fits(name, indent) { return :finish(name, finish) }
+  }
+
+  :message
+}
+
+// A test's messages are indented further than its markers, so logging "--- PASS" can't pass it.
+fn fits(name: [u8], indent: Int) -> Bool {
+  not name.is_empty() and indent <= indent_width * name.count(byte => byte == '/')
+}
+
+// The duration is required. Otherwise a marker for TestCartTotal that a crash cut short could
+// finish TestCart.
+fn strip_duration(text: [u8]) -> [u8]? {
+  (name, seconds) = (try text.strip_suffix("s)")).cut_last('(')
+  (whole, fraction) = (try seconds).cut('.')
+  if is_digits(whole) and is_digits(try fraction) { name.strip_suffix(" ") } else { none }
+}
+
+fn is_digits(text: [u8]) -> Bool { not text.is_empty() and text.all(byte => byte.is_digit()) }

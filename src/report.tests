@@ -1,0 +1,41 @@
+fn event_of(text: Str) -> Event { parse_line(text).event }
+
+test "each marker is recognized" {
+  expect event_of("=== RUN   A\n") == :run("A")
+  expect event_of("[w1] === RETRY A\r\n") == :retry("A")
+  expect event_of("    --- PASS: A/b (0.01s)") == :finish("A/b", :passed)
+  expect event_of("--- FAIL: A/b (12.5s)") == :finish("A/b", :failed)
+  expect event_of("--- SKIP: a (1.0s) b (0.00s)") == :finish("a (1.0s) b", :skipped)
+  expect event_of("[w2] !!! CRASH: signal: killed") == :crash
+}
+
+test "a line that only resembles a marker is a message" {
+  text = each(
+    "",
+    "=== RUN   ",
+    "    === RUN   A",
+    "    --- PASS: A (0.01s)",
+    "        --- PASS: A/b (0.01s)",
+    "--- PASS:  (0.01s)",
+    "--- PASS: A (fasts)",
+    "--- PASS: A (0.01s) and more",
+    "[INFO] --- PASS: A (0.01s)",
+    "    !!! CRASH: logged",
+  )
+  expect event_of(text) == :message
+}
+
+test "a finishing marker that's cut short is a message" {
+  marker = "[w1] --- PASS: TestCartTotal (0.01s)"
+  expect event_of(marker[..each(0..marker.size)]) == :message
+}
+
+test "only a whole tag at the start names a worker" {
+  expect parse_line("[w12]     hello").worker == "w12"
+  expect parse_line(each("[w] a", "[w1]a", "[warn] a", " [w1] a", "[w1")).worker is none
+}
+
+test "a line ends at LF, and the last needs no ending" {
+  expect parse("").is_empty()
+  expect parse("a\r\n\nb\rc").map(line => line.bytes.utf8_lossy()) == ["a\r\n", "\n", "b\rc"]
+}
