@@ -1,0 +1,31 @@
+// What happened in a run, as worked out from its report. Lines are counted from 0 here.
+import ./report { Finish, Name, Worker }
+
+// A position in `History.attempts`.
+pub type AttemptId = Size
+
+pub data History {
+  attempts: List<Attempt> = [],        // In the order they began.
+  owners: List<List<AttemptId>> = [],  // For each line, the attempts that could have written it.
+}
+
+// One run of a test.
+pub data Attempt {
+  name: Name,
+  worker: Worker?,
+  start: Start,
+  first_line: Size,
+  parent: AttemptId? = none,  // The attempt that's known to be waiting for this one.
+  ending: Ending = :open,
+}
+
+pub type Start =
+  | run
+  | retry
+  | within_retry  // It's a subtest of a retry.
+  | missing       // There's only a finishing marker.
+
+// An attempt that's still open when the report ends was interrupted too.
+pub type Ending = open | finished(Finish, line: Size) | cut_off(Cause, line: Size)
+
+pub type Cause = restart | parent_ended

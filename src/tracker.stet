@@ -1,0 +1,100 @@
+// Follows which tests are open, to work out who could have written each line.
+import ./history { Attempt, AttemptId, Cause, History, Start }
+import ./report { Finish, Line, Name, Worker }
+
+type Tracker {
+  attempts: List<Attempt> = [],
+  open: List<AttemptId> = [],  // Ascending, so a parent comes before its subtests.
+}
+
+pub fn track(lines: [Line]) -> History {
+  var tracker = Tracker {}, owners = List<List<AttemptId>>()
+  for at, line in lines {
+    owners.push(match line.event {
+      :run(name) => [tracker.start(name, line.worker, :run, at)]
+      :retry(name) => [tracker.start(name, line.worker, :retry, at)]
+      :finish(name, finish) => tracker.finish(name, line.worker, finish, at)
+      :crash | :message => tracker.possible_writers(line.worker)
+    })
+  }
+
+  History { attempts: take tracker.attempts, owners }
+}
+
+// A worker that isn't named could be any of them.
+fn could_be_same(a: Worker?, b: Worker?) -> Bool { a is none or b is none or a == b }
+
+// Indentation is no evidence here, since a test can print any number of spaces.
+fn Tracker.possible_writers(self, worker: Worker?) -> List<AttemptId> {
+  waiting = Set.of(@open.filter_map(id => @attempts[id].parent))
+  @open.filter(id => could_be_same(@attempts[id].worker, worker) and not waiting.has(id))
+}
+
+fn Tracker.open_named(self, name: [u8], worker: Worker?) -> List<AttemptId> {
+  @open.filter(id => @attempts[id].name == name and could_be_same(@attempts[id].worker, worker))
+}
+
+fn Tracker.start(edit self, name: Name, worker: Worker?, start: Start, at: Size) -> AttemptId {
+  var attempt = Attempt { name, worker, start, first_line: at }
+  if report.parent_name(name) is some(parent_name)
+      and @open_named(parent_name, worker) is [parent] {
+    attempt.parent = parent
+    attempt.worker = worker else @attempts[parent].worker
+    if start is :run and @attempts[parent].start is :retry | :within_retry {
+      attempt.start = :within_retry
+    }
+  }
+
+  @cut_off(@open_named(name, attempt.worker), :restart, at)
+  id = @attempts.size
+  @attempts.push(attempt)
+  @open.push(id)
+  id
+}
+
+// Returns the marker's possible owners.
+fn Tracker.finish(
+  edit self,
+  name: Name,
+  worker: Worker?,
+  finish: Finish,
+  at: Size,
+) -> List<AttemptId> {
+  candidates = @open_named(name, worker)
+  if candidates is [id] {
+    @attempts[id].ending = :finished(finish, at)
+    @drop_ended(at)
+    return candidates
+  }
+
+  // The marker fits no open attempt, or several. Guessing could pass a test that never finished,
+  // and ignoring it could hide a failure, so it's recorded as an attempt of its own. Any of the
+  // candidates may be over now, in which case its parent can write again.
+  for id in candidates { @attempts[id].parent = none }
+  @attempts.push(Attempt {
+    name,
+    worker,
+    start: :missing,
+    first_line: at,
+    ending: :finished(finish, at),
+  })
+
+  candidates + [@attempts.size - 1]
+}
+
+fn Tracker.cut_off(edit self, ids: [AttemptId], cause: Cause, at: Size) {
+  for id in ids { @attempts[id].ending = :cut_off(cause, at) }
+  @drop_ended(at)
+}
+
+// Takes the attempts that have ended off the open list, along with their subtests.
+fn Tracker.drop_ended(edit self, at: Size) {
+  for id in @open {
+    parent = @attempts[id].parent else continue
+    if @attempts[id].ending is :open and @attempts[parent].ending is not :open {
+      @attempts[id].ending = :cut_off(:parent_ended, at)
+    }
+  }
+
+  @open = @open.filter(id => @attempts[id].ending is :open)
+}

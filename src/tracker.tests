@@ -1,0 +1,71 @@
+import ./history { Ending }
+
+fn history_of(lines: [Str]) -> History { track(report.parse(lines.join("\n"))) }
+
+fn History.endings(self) -> List<Ending> { @attempts.map(attempt => attempt.ending) }
+
+test "a message goes to every open test, unless it names a worker" {
+  run = history_of([
+    "banner",
+    "[w1] === RUN   A",
+    "[w2] === RUN   B",
+    "untagged",
+    "[w1] tagged",
+    "[w3] from an idle worker",
+    "[w1] --- PASS: A (0.0s)",
+    "untagged",
+  ])
+  expect run.owners == [[], [0], [1], [0, 1], [0], [], [0], [1]]
+  expect run.endings() == [:finished(:passed, 6), :open]
+}
+
+test "a test on an unknown worker could have written any message" {
+  run = history_of(["=== RUN   A", "[w2] === RUN   B", "[w1] one", "[w2] two"])
+  expect run.owners == [[0], [1], [0], [0, 1]]
+}
+
+test "a subtest runs on its parent's worker, while the parent waits" {
+  run = history_of([
+    "[w1] === RETRY A",
+    "    === RUN   A/x",
+    "message",
+    "[w2] from another worker",
+    "    --- FAIL: A/x (0.0s)",
+    "message",
+  ])
+  expect run.owners == [[0], [1], [1], [], [1], [0]]
+  expect run.attempts[1].worker == "w1" and run.attempts[1].start == :within_retry
+}
+
+test "a parent's pass doesn't pass its subtests" {
+  run = history_of([
+    "=== RUN   A", "=== RUN   A/x", "=== RUN   A/x/y", "--- PASS: A (0.0s)", "late",
+  ])
+  expect run.endings()
+    == [:finished(:passed, 3), :cut_off(:parent_ended, 3), :cut_off(:parent_ended, 3)]
+  expect run.owners[4].is_empty()
+}
+
+test "a retry's marker doesn't finish the attempt before it" {
+  run = history_of(["=== RUN   A", "[w2] === RETRY A", "--- PASS: A (0.0s)"])
+  expect run.endings() == [:cut_off(:restart, 1), :finished(:passed, 2)]
+}
+
+test "another worker's marker doesn't finish a test" {
+  run = history_of(["[w1] === RUN   A", "[w2] --- PASS: A (0.0s)"])
+  expect run.endings() == [:open, :finished(:passed, 1)]
+  expect run.attempts[1].start == :missing
+}
+
+test "a marker that fits two attempts finishes neither, and lets their parents write" {
+  run = history_of([
+    "[w1] === RUN   A",
+    "[w2] === RUN   A",
+    "[w1]     === RUN   A/x",
+    "[w2]     === RUN   A/x",
+    "    --- PASS: A/x (0.0s)",
+    "[w1] message",
+  ])
+  expect run.endings() == [:open, :open, :open, :open, :finished(:passed, 4)]
+  expect run.owners[4] == [2, 3, 4] and run.owners[5] == [0, 2]
+}
