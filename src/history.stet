@@ -7,6 +7,7 @@ pub type AttemptId = Size
 pub data History {
   attempts: List<Attempt> = [],        // In the order they began.
   owners: List<List<AttemptId>> = [],  // For each line, the attempts that could have written it.
+  crashes: List<Crash> = [],
 }
 
 // One run of a test.
@@ -28,4 +29,11 @@ pub type Start =
 // An attempt that's still open when the report ends was interrupted too.
 pub type Ending = open | finished(Finish, line: Size) | cut_off(Cause, line: Size)
 
-pub type Cause = restart | parent_ended
+pub type Cause = crash | restart | parent_ended
+
+pub data Crash {
+  line: Size,
+  worker: Worker?,            // None if the whole runner crashed.
+  victims: List<AttemptId>,   // These were open on the worker.
+  suspects: List<AttemptId>,  // These were open on an unknown worker, and never finished.
+}

@@ -1,10 +1,11 @@
 // Follows which tests are open, to work out who could have written each line.
-import ./history { Attempt, AttemptId, Cause, History, Start }
+import ./history { Attempt, AttemptId, Cause, Crash, History, Start }
 import ./report { Finish, Line, Name, Worker }
 
 type Tracker {
   attempts: List<Attempt> = [],
   open: List<AttemptId> = [],  // Ascending, so a parent comes before its subtests.
+  crashes: List<Crash> = [],
 }
 
 pub fn track(lines: [Line]) -> History {
@@ -14,11 +15,21 @@ pub fn track(lines: [Line]) -> History {
       :run(name) => [tracker.start(name, line.worker, :run, at)]
       :retry(name) => [tracker.start(name, line.worker, :retry, at)]
       :finish(name, finish) => tracker.finish(name, line.worker, finish, at)
-      :crash | :message => tracker.possible_writers(line.worker)
+      :crash => tracker.crash(line.worker, at)
+      :message => tracker.possible_writers(line.worker)
     })
   }
 
-  History { attempts: take tracker.attempts, owners }
+  Tracker { attempts, crashes, .. } = take tracker
+  History { crashes: crashes.map(crash => without_survivors(crash, attempts)), attempts, owners }
+}
+
+// A suspect that went on to finish must have been on another worker.
+fn without_survivors(crash: Crash, attempts: [Attempt]) -> Crash {
+  Crash {
+    ..crash,
+    suspects: crash.suspects.filter(id => attempts[id].ending is not :finished(_, _)),
+  }
 }
 
 // A worker that isn't named could be any of them.
@@ -80,6 +91,16 @@ fn Tracker.finish(
   })
 
   candidates + [@attempts.size - 1]
+}
+
+// Returns the marker's possible owners. The suspects stay open, since they may still be writing.
+fn Tracker.crash(edit self, worker: Worker?, at: Size) -> List<AttemptId> {
+  owners = @possible_writers(worker)
+  victims = @open.filter(id => worker is none or @attempts[id].worker == worker)
+  @cut_off(victims, :crash, at)
+  suspects = @open.filter(id => @attempts[id].worker is none)
+  @crashes.push(Crash { line: at, worker, victims, suspects })
+  owners
 }
 
 fn Tracker.cut_off(edit self, ids: [AttemptId], cause: Cause, at: Size) {

@@ -69,3 +69,36 @@ test "a marker that fits two attempts finishes neither, and lets their parents w
   expect run.endings() == [:open, :open, :open, :open, :finished(:passed, 4)]
   expect run.owners[4] == [2, 3, 4] and run.owners[5] == [0, 2]
 }
+
+test "a worker's crash interrupts its tests and no others" {
+  run = history_of([
+    "[w1] === RUN   A",
+    "    === RUN   A/x",
+    "[w2] === RUN   B",
+    "[w1] !!! CRASH: killed",
+    "untagged",
+    "--- PASS: B (0.0s)",
+  ])
+  expect run.endings() == [:cut_off(:crash, 3), :cut_off(:crash, 3), :finished(:passed, 5)]
+  expect run.crashes == [Crash { line: 3, worker: "w1", victims: [0, 1], suspects: [] }]
+  expect run.owners[3] == [1] and run.owners[4] == [2]
+}
+
+test "the runner's crash interrupts every test, and a late marker doesn't undo that" {
+  run = history_of(["[w1] === RUN   A", "=== RUN   B", "!!! CRASH: killed", "--- PASS: B (0.0s)"])
+  expect run.endings() == [:cut_off(:crash, 2), :cut_off(:crash, 2), :finished(:passed, 3)]
+  expect run.crashes == [Crash { line: 2, worker: none, victims: [0, 1], suspects: [] }]
+}
+
+test "a test on an unknown worker is suspected of each crash, unless it finishes" {
+  run = history_of([
+    "=== RUN   A",
+    "=== RUN   B",
+    "[w1] !!! CRASH: killed",
+    "[w2] !!! CRASH: killed",
+    "--- PASS: B (0.0s)",
+  ])
+  expect run.endings() == [:open, :finished(:passed, 4)]
+  expect run.crashes.size == 2
+  expect run.crashes.all(crash => crash.victims.is_empty() and crash.suspects == [0])
+}
