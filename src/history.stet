@@ -37,3 +37,14 @@ pub data Crash {
   victims: List<AttemptId>,   // These were open on the worker.
   suspects: List<AttemptId>,  // These were open on an unknown worker, and never finished.
 }
+
+pub type Outcome = passed | failed | skipped | interrupted
+
+pub fn Attempt.outcome(self) -> Outcome {
+  match @ending {
+    :finished(:passed, _) => :passed
+    :finished(:failed, _) => :failed
+    :finished(:skipped, _) => :skipped
+    :open | :cut_off(_, _) => :interrupted
+  }
+}
