@@ -1,0 +1,17 @@
+import ./report
+import ./tracker
+
+test "transcripts come first, and a shared line is in none of them" {
+  expect sections([[], [0], [1], [0, 1], [0], [0, 1], [2], []]) == [
+    Section { owners: [0], lines: [1, 4] },
+    Section { owners: [1], lines: [2] },
+    Section { owners: [2], lines: [6] },
+    Section { owners: [0, 1], lines: [3, 5] },
+    Section { owners: [], lines: [0, 7] },
+  ]
+}
+
+test "a shared line is possible for each of its owners" {
+  history = tracker.track(report.parse("[w1] === RUN   A\n[w2] === RUN   B\nshared\n[w1] own\n"))
+  expect possible_lines(history) == [[0, 2, 3], [1, 2]]
+}
