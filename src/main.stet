@@ -1,1 +1,27 @@
-fn main() {}
+import cli
+import io
+import ./report
+import ./text_output
+import ./tracker
+import ./verdicts
+
+// Splits a test report into a transcript for each test, even if the tests ran in parallel.
+data Options {
+  report: cli.FileOrDash?,  // the report, or standard input if there's none
+}
+
+Options is cli.Cli { report as "REPORT" }
+
+fn run(options: Options) -> u8 {
+  input = io.reader_or_stdin(options.report?.path()).read_all()
+  lines = report.parse(input)
+  history = tracker.track(lines)
+  tests = verdicts.judge(history.attempts)
+  io.with_stdout(add => text_output.write(lines, history, tests, add))
+  verdicts.status(tests, not history.crashes.is_empty()).exit_code
+}
+
+fn main() -> u8 {
+  options = cli.read<Options>("untangle") catch e { return cli.report(e) }
+  run(options) catch e { io.report(2, "untangle: {e}") }
+}

@@ -1,0 +1,31 @@
+// These tests run the real main on a simulated machine.
+import server/scenarios { CommandResult, run_command }
+
+const sample: Str = embed "../samples/parallel.txt"
+const expected_text: Str = embed "../samples/parallel.expected.txt"
+
+fn with_tool(scene: fn()) {
+  scenarios.run(main, autostart: false, files: [("sample", sample)], scene)
+}
+
+test "the sample is read from a file or from standard input" with scenarios {
+  with_tool(() => {
+    expected = CommandResult { exit_code: 1, stdout: expected_text }
+    expect run_command("sample") == expected
+    expect run_command("", input: sample) == expected
+    expect run_command("-", input: sample) == expected
+  })
+}
+
+test "each exit code" with scenarios {
+  with_tool(() => {
+    passing = "=== RUN   A\n--- PASS: A (0.0s)\n"
+    flaky = "=== RUN   A\n--- FAIL: A (0.0s)\n=== RETRY A\n--- PASS: A (0.0s)\n"
+    expect run_command("", input: passing).exit_code == 0
+    expect run_command("", input: passing + "[w1] !!! CRASH: idle\n").exit_code == 1
+    expect run_command("", input: flaky).exit_code == 3
+    expect run_command("") == CommandResult { exit_code: 1, stdout: "No tests\n" }
+    expect run_command("x")
+      == CommandResult { exit_code: 2, stderr: "untangle: \"x\": no such file or folder\n" }
+  })
+}

@@ -1,0 +1,27 @@
+// How names and line numbers are shown to a reader.
+import printf
+
+pub fn name(bytes: [u8]) -> Text { printf.replace_control_chars(bytes.utf8_lossy()) }
+
+// Readers count lines from 1.
+pub fn line_number(at: Size) -> Int { at + 1 }
+
+pub fn line(at: Size) -> Text { "line {line_number(at)}" }
+
+// Describes ascending lines, as in "lines 2, 5-7".
+pub fn lines(ascending: [Size]) -> Text {
+  var ranges = List<Text>(), from = 0
+  for index, at in ascending {
+    if ascending.get(index + 1) == at + 1 { continue }
+    first = line_number(ascending[from])
+    ranges.push(if from == index { "{first}" } else { "{first}-{line_number(at)}" })
+    from = index + 1
+  }
+
+  noun = if ascending.size == 1 { "line" } else { "lines" }
+  "{noun} {ranges.join(", ")}"
+}
+
+expect lines([0]) == "line 1"
+expect lines([1, 4, 5, 6, 8, 9]) == "lines 2, 5-7, 9-10"
+expect name("a\x1b[2J") == "a\u{fffd}[2J"
