@@ -10,6 +10,8 @@ pub data History {
   crashes: List<Crash> = [],
 }
 
+pub fn History.is_uncertain(self, line: Size) -> Bool { @owners[line].size > 1 }
+
 // One run of a test.
 pub data Attempt {
   name: Name,

@@ -1,5 +1,7 @@
 import cli
 import io
+import ./comparison
+import ./old_reader { OldReader }
 import ./report
 import ./text_output
 import ./tracker
@@ -8,6 +10,7 @@ import ./verdicts
 // Splits a test report into a transcript for each test, even if the tests ran in parallel.
 data Options {
   report: cli.FileOrDash?,  // the report, or standard input if there's none
+  compare: Bool,            // list where the old Go reader disagrees, and exit with 1 if it does
 }
 
 Options is cli.Cli { report as "REPORT" }
@@ -16,6 +19,12 @@ fn run(options: Options) -> u8 {
   input = io.reader_or_stdin(options.report?.path()).read_all()
   lines = report.parse(input)
   history = tracker.track(lines)
+  if options.compare {
+    differences = comparison.differences(OldReader.read(input), history)
+    io.with_stdout(add => add(comparison.describe(differences)))
+    return if differences.is_empty() { 0 } else { 1 }
+  }
+
   tests = verdicts.judge(history.attempts)
   io.with_stdout(add => text_output.write(lines, history, tests, add))
   verdicts.status(tests, not history.crashes.is_empty()).exit_code

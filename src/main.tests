@@ -29,3 +29,12 @@ test "each exit code" with scenarios {
       == CommandResult { exit_code: 2, stderr: "untangle: \"x\": no such file or folder\n" }
   })
 }
+
+test "--compare says whether the old reader agrees" with scenarios {
+  with_tool(() => {
+    expect run_command("--compare", input: "=== RUN   A\n--- FAIL: A (0.0s)\n")
+      == CommandResult { stdout: "The readers agree.\n" }
+    parallel = run_command("--compare sample")
+    expect parallel.exit_code == 1 and parallel.stdout.starts_with("The readers disagree")
+  })
+}

@@ -23,7 +23,7 @@ pub fn write<E>(lines: [Line], history: History, tests: [Test], add: fn([u8]) fa
     }
 
     if section.owners is [id] {
-      uncertain = possible_lines[id].filter(at => history.owners[at].size > 1)
+      uncertain = possible_lines[id].filter(at => history.is_uncertain(at))
       if not uncertain.is_empty() {
         add("It may also have written {wording.lines(uncertain)}.\n")
       }
