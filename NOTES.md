@@ -10,8 +10,8 @@ guesses against the real runner.
   Otherwise a second start means that the first attempt is over, and it counts as interrupted.
 - **Whose crash is a crash line that names no worker?** The whole runner's, as it was before there
   were workers. It interrupts every open test.
-- **Can a test print a marker?** The format has no escapes, so a line that is exactly a marker is
-  taken as one.
+- **Can a test print a marker?** What it logs is indented so that it can't be one. But the format has
+  no escapes, so a marker that it prints directly is taken as real.
 - **Should a successful retry fail the build?** It has an exit code of its own, so CI can choose.
 
 ## Rules that must always hold

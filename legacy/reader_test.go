@@ -42,6 +42,15 @@ func TestReadsWhatWasWritten(t *testing.T) {
 	)
 }
 
+func TestLoggedMarkersAreMessages(t *testing.T) {
+	var out strings.Builder
+	err := NewWriter(&out).Log("=== RUN   A\n[w1] === RETRY A\n--- FAIL: A/b/c (0.00s)")
+	if err != nil {
+		t.Fatal(err)
+	}
+	expectAttempts(t, out.String())
+}
+
 func TestReadsDamagedReports(t *testing.T) {
 	expectAttempts(t, "")
 	expectAttempts(t, "=== RUN   A\r\n--- PASS: A (0.0", Attempt{"A", false, Interrupted, []int{1, 2}})

@@ -19,6 +19,7 @@ import (
 	"errors"
 	"fmt"
 	"io"
+	"regexp"
 	"strings"
 	"time"
 )
@@ -41,6 +42,8 @@ const (
 )
 
 var finishWords = map[Outcome]string{Passed: "PASS", Failed: "FAIL", Skipped: "SKIP"}
+
+var quotesMarker = regexp.MustCompile(`=== |--- |!!! `)
 
 // Writer writes the report of one sequence of tests.
 type Writer struct {
@@ -92,10 +95,14 @@ func (w *Writer) Finish(outcome Outcome, elapsed time.Duration) error {
 	return w.line(depth, fmt.Sprintf("--- %s: %s (%.2fs)", word, name, elapsed.Seconds()))
 }
 
-// Log writes a message, indented below the running test.
+// Log writes a message, indented below the running test. It never reads as a marker.
 func (w *Writer) Log(message string) error {
 	for _, text := range strings.Split(message, "\n") {
-		if err := w.line(len(w.open), text); err != nil {
+		depth := len(w.open)
+		if quotesMarker.MatchString(text) { // Indent it further than that marker could be.
+			depth = max(depth, strings.Count(text, "/")+1)
+		}
+		if err := w.line(depth, text); err != nil {
 			return err
 		}
 	}
