@@ -6,3 +6,5 @@ limits src/main.stet
 
 // Only --compare calls Go, so its process starts with that call and not with the program.
 foreign src/old_reader sandboxed per call
+
+foreign src/old_writer sandboxed

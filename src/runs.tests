@@ -1,0 +1,161 @@
+// Simulates whole runs, has the Go writer report them, and checks what's read against what
+// happened.
+import random
+import ./comparison
+import ./history { History, Outcome }
+import ./old_reader { OldReader }
+import ./old_writer { Action, OldWriter, Step }
+import ./report { Finish }
+import ./tracker
+import ./verdicts
+
+const names: List<Text> = ["A", "AB", "b (1.0s)"]
+const printed: List<Text> = ["", "hello", "    indented", "[INFO] ready", "--- PASS: A"]
+const logged: List<Text> = ["hello", "--- PASS: A (0.01s)", "=== RUN   A/AB", "!!! CRASH: no"]
+
+// Which lines lose their worker's tag, besides those that a test prints directly.
+type Tags = kept | some_lost | markers_lost | all_lost
+
+// Attempts are known by their first lines here.
+data RealAttempt { name: Text, worker: u8, start_is_tagged: Bool, outcome: Outcome = :interrupted }
+
+data RealLine {
+  step: Step,
+  is_tagged: Bool,
+  writer: Size?,
+  running: List<Size>,  // The innermost attempt on each worker, just before the line.
+  killed: List<Size>,
+}
+
+type Run {
+  attempts: Map<Size, RealAttempt> = Map(),
+  open: List<Size> = [],
+  lines: List<RealLine> = [],
+}
+
+fn Run.stack(self, worker: u8) -> List<Size> { @open.filter(at => @attempts[at].worker == worker) }
+
+// Skips an action that the runner couldn't take.
+fn Run.perform(edit self, worker: u8, action: Action, is_tagged: Bool) {
+  stack = @stack(worker)
+  running = @open.filter(at => @stack(@attempts[at].worker).last() == at)
+  var writer: Size? = stack.last(), killed = List<Size>()
+  match action {
+    :run(own_name) | :retry(own_name) => {
+      name = if writer is some(parent) { "{@attempts[parent].name}/{own_name}" } else { own_name }
+
+      // NOTES.md: a test only runs twice at once if both starts name their workers.
+      twins = @open.filter(at => @attempts[at].name == name)
+      if not twins.all(at => is_tagged and @attempts[at].start_is_tagged) { return }
+      writer = @lines.size
+      @attempts[@lines.size] = RealAttempt { name, worker, start_is_tagged: is_tagged }
+      @open.push(@lines.size)
+    }
+    :finish(finish) => {
+      finished = writer else return
+      @attempts[finished].outcome = Outcome.from_name(finish.name) else panic("each is an outcome")
+      @open.retain(at => at != finished)
+    }
+    :crash => {
+      killed = stack
+      @open.retain(at => not stack.has(at))
+    }
+    :log(_) | :print(_) => {}
+  }
+
+  @lines.push(RealLine { step: Step { worker, action }, is_tagged, writer, running, killed })
+}
+
+fn pick<T: Copy>(edit rng: random.Rng, choices: [T]) -> T { copy choices[rng.below(choices.size)] }
+
+fn simulate_run(seed: u64, workers: Size, tags: Tags) -> Run {
+  var rng = random.new(seed), run = Run {}
+  for _ in 0..rng.below(80) {
+    action: Action = match rng.below(16) {
+      0..=2 => :run(pick(edit rng, names))
+      3 => :retry(pick(edit rng, names))
+      4..=6 => :finish(:passed)
+      7..=9 => :finish(pick(edit rng, Finish.all))
+      10 | 11 => :log(pick(edit rng, logged))
+      12..=14 => :print(pick(edit rng, printed))
+      else => :crash
+    }
+
+    // A worker's crash keeps its tag, since without one it would be the whole runner's.
+    is_tagged = match tags {
+      :kept => true
+      :some_lost => action is :crash or rng.below(2) == 0
+      :markers_lost => action is :log(_)
+      :all_lost => false
+    }
+
+    run.perform(u8(rng.below(workers)), action, is_tagged and action is not :print(_))
+  }
+
+  run
+}
+
+fn Run.report(self) -> Text {
+  written = OldWriter.write(@lines.map(line => copy line.step)).utf8_lossy()
+  var text = ""
+  for at, line in written.lines() {
+    tag = "[w{@lines[at].step.worker else panic("every step has a worker")}] "
+    text += "{if @lines[at].is_tagged { line } else { line.trim_prefix(tag) }}\n"
+  }
+
+  text
+}
+
+fn first_lines(history: History, ids: [Size]) -> List<Size> {
+  ids.map(id => history.attempts[id].first_line)
+}
+
+test "on a sequential run, the old reader and the new one agree" (seed: u64) {
+  text = simulate_run(seed, 1, each(Tags.kept, Tags.markers_lost, Tags.all_lost)).report()
+  expect comparison.differences(OldReader.read(text), tracker.track(report.parse(text))).is_empty()
+}
+
+test "if the markers name their workers, the reader finds exactly what happened" (seed: u64) {
+  run = simulate_run(seed, each(1, 3), :kept)
+  history = tracker.track(report.parse(run.report()))
+  expect history.attempts.map(attempt => (attempt.name.utf8_lossy(), attempt.outcome()))
+    == run.attempts.map((_, real) => (copy real.name, real.outcome))
+  for at, line in run.lines {
+    expected = if line.is_tagged { [line.writer].filter_map(each => each) } else { line.running }
+    expect first_lines(history, history.owners[at]) == expected
+  }
+
+  expect history.crashes.map(crash => first_lines(history, crash.victims + crash.suspects))
+    == run.lines.filter(line => line.step.action is :crash).map(line => copy line.killed)
+}
+
+test "whichever tags are lost, a line's writer and a crash's victims are named" (seed: u64) {
+  run = simulate_run(seed, each(2, 4), :some_lost)
+  history = tracker.track(report.parse(run.report()))
+  for at, line in run.lines {
+    if line.writer is some(writer) { expect first_lines(history, history.owners[at]).has(writer) }
+  }
+
+  for crash in history.crashes {
+    named = first_lines(history, crash.victims + crash.suspects)
+    expect run.lines[crash.line].killed.all(at => named.has(at))
+  }
+}
+
+test "whichever tags are lost, nothing that went wrong is reported as passed" (seed: u64) {
+  run = simulate_run(seed, each(2, 4), :some_lost)
+  history = tracker.track(report.parse(run.report()))
+  for attempt in history.attempts {
+    if attempt.start is not :missing and attempt.outcome() is not :interrupted {
+      expect attempt.outcome() == run.attempts[attempt.first_line].outcome
+    }
+  }
+
+  tests = verdicts.judge(history.attempts)
+  for _, real in run.attempts {
+    if real.outcome is :passed | :skipped { continue }
+    expect tests.any(
+      each => each.name == real.name.bytes and each.verdict is not :passed | :skipped
+    )
+  }
+}
