@@ -1,6 +1,7 @@
 import cli
 import io
 import ./comparison
+import ./json_output
 import ./old_reader { OldReader }
 import ./report
 import ./text_output
@@ -10,8 +11,9 @@ import ./verdicts
 // Splits a test report into a transcript for each test, even if the tests ran in parallel.
 data Options {
   report: cli.FileOrDash?,  // the report, or standard input if there's none
+  json: Bool,               // print JSON
   compare: Bool,            // list where the old Go reader disagrees, and exit with 1 if it does
-}
+} where not (json and compare), "--compare has no JSON form"
 
 Options is cli.Cli { report as "REPORT" }
 
@@ -26,7 +28,13 @@ fn run(options: Options) -> u8 {
   }
 
   tests = verdicts.judge(history.attempts)
-  io.with_stdout(add => text_output.write(lines, history, tests, add))
+  io.with_stdout(add => if options.json {
+    add(json_output.encode(lines, history, tests))
+    add("\n")
+  } else {
+    text_output.write(lines, history, tests, add)
+  })
+
   verdicts.status(tests, not history.crashes.is_empty()).exit_code
 }
 

@@ -1,4 +1,5 @@
 // These tests run the real main on a simulated machine.
+import json
 import server/scenarios { CommandResult, run_command }
 
 const sample: Str = embed "../samples/parallel.txt"
@@ -36,5 +37,14 @@ test "--compare says whether the old reader agrees" with scenarios {
       == CommandResult { stdout: "The readers agree.\n" }
     parallel = run_command("--compare sample")
     expect parallel.exit_code == 1 and parallel.stdout.starts_with("The readers disagree")
+  })
+}
+
+test "--json has the same exit code, and doesn't go with --compare" with scenarios {
+  with_tool(() => {
+    result = run_command("--json sample")
+    expect result.exit_code == 1
+    expect json.parse(result.stdout).at("tests").item(0).at("verdict").text() == "passed_on_retry"
+    expect run_command("--json --compare sample").exit_code == 2
   })
 }
