@@ -35,7 +35,7 @@ fn totals(tests: [Test]) -> Text {
   if tests.is_empty() { return "No tests" }
   counts = Verdict.all.filter_map(verdict => {
     count = tests.count(each => each.verdict == verdict)
-    if count > 0 { "{count} {verdict.label}" } else { none }
+    if count > 0 { "{count.with_commas()} {verdict.label}" } else { none }
   })
 
   "{tests.size.with_noun("test", "tests")}: {counts.join(", ")}"

@@ -1,0 +1,33 @@
+#!/bin/sh
+# Runs the built program on the sample, and on reports of a million lines.
+set -eu
+samples="$(dirname "$0")/../samples"
+
+status=0
+"$PROGRAM" "$samples/parallel.txt" > output || status=$?
+test "$status" = 1
+cmp output "$samples/parallel.expected.txt"
+
+# Writes 100,000 passing tests of ten lines each, running on $1 workers.
+generate() {
+  awk -v workers="$1" 'BEGIN {
+    for (round = 0; round < 100000 / workers; round++) {
+      for (w = 1; w <= workers; w++) printf "[w%d] === RUN   Test%d_%d\n", w, round, w
+      for (k = 0; k < 4; k++) {
+        for (w = 1; w <= workers; w++) printf "[w%d]     logged %d\nprinted %d\n", w, k, k
+      }
+      for (w = 1; w <= workers; w++) printf "[w%d] --- PASS: Test%d_%d (0.01s)\n", w, round, w
+    }
+  }'
+}
+
+generate 16 > parallel
+"$PROGRAM" < parallel > output
+test "$(head -n 1 output)" = '100,000 tests: 100,000 passed'
+grep '^ *[0-9]* | ' output | sort -n | cut -d '|' -f 2- | cut -c 2- | cmp - parallel
+
+"$PROGRAM" --json parallel > output
+test "$(grep -o '"number":' output | wc -l)" -eq 1000000
+
+generate 1 > sequential
+test "$("$PROGRAM" --compare sequential)" = 'The readers agree.'
