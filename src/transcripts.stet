@@ -6,10 +6,38 @@ pub data Section { owners: List<AttemptId>, lines: List<Size> }
 
 // Returns the transcripts, then the uncertain lines, and then the lines outside any test.
 pub fn sections(owners: [List<AttemptId>]) -> List<Section> {
+  // Each line is in one section, once: the one that names its owners.
+  claim every ids in owners {
+    any section in result { section.owners == ids }
+  }
+
+  claim result.all_distinct(section => section.owners)
+  claim every section in result {
+    section.lines == range_list(0, owners.size).filter(at => owners[at] == section.owners)
+  }
+
   lines = List.filled_by(owners.size, at => Size(at))
-  var all =
-    lines.group_by(at => copy owners[at]).map((ids, group) => Section { owners: ids, lines: group })
+  prove lines == range_list(0, owners.size)
+  groups = lines.group_by(at => copy owners[at])
+  var all = groups.map((ids, group) => Section { owners: ids, lines: group })
+  prove every at in 0..owners.size { lines[at] == at and groups.has(owners[at]) }
+  prove every ids in owners {
+    any section in all { section.owners == ids }
+  }
+
+  prove all.all_distinct(section => section.owners)
+  prove every ids, group in groups { group == lines.filter(at => owners[at] == ids) }
+  prove every section in all {
+    section.lines == lines.filter(at => owners[at] == section.owners)
+  }
+
+  prove every section in all {
+    section.lines == range_list(0, owners.size).filter(at => owners[at] == section.owners)
+  }
+
+  spec unsorted = all
   all.sort_by(section => (section.owners.is_empty(), section.owners.size > 1))
+  prove every section in all { unsorted.has(section) }
   all
 }
 
