@@ -1,5 +1,5 @@
 // Follows which tests are open, to work out who could have written each line.
-import ./history { Attempt, AttemptId, Cause, Crash, History, Start }
+import ./history { Attempt, AttemptId, Crash, Ending, History, Start }
 import ./report { Finish, Line, Name, Worker }
 
 type Tracker {
@@ -10,15 +10,7 @@ type Tracker {
 
 pub fn track(lines: [Line]) -> History {
   var tracker = Tracker {}, owners = List<List<AttemptId>>()
-  for at, line in lines {
-    owners.push(match line.event {
-      :run(name) => [tracker.start(name, line.worker, :run, at)]
-      :retry(name) => [tracker.start(name, line.worker, :retry, at)]
-      :finish(name, finish) => tracker.finish(name, line.worker, finish, at)
-      :crash => tracker.crash(line.worker, at)
-      :message => tracker.possible_writers(line.worker)
-    })
-  }
+  for at, line in lines { owners.push(tracker.follow(line, at)) }
 
   Tracker { attempts, crashes, .. } = take tracker
   History { crashes: crashes.map(crash => without_survivors(crash, attempts)), attempts, owners }
@@ -29,6 +21,17 @@ fn without_survivors(crash: Crash, attempts: [Attempt]) -> Crash {
   Crash {
     ..crash,
     suspects: crash.suspects.filter(id => attempts[id].ending is not :finished(_, _)),
+  }
+}
+
+// Returns the line's possible owners.
+fn Tracker.follow(edit self, line: Line, at: Size) -> List<AttemptId> {
+  match line.event {
+    :run(name) => [@start(name, line.worker, :run, at)]
+    :retry(name) => [@start(name, line.worker, :retry, at)]
+    :finish(name, finish) => @finish(name, line.worker, finish, at)
+    :crash => @crash(line.worker, at)
+    :message => @possible_writers(line.worker)
   }
 }
 
@@ -56,7 +59,7 @@ fn Tracker.start(edit self, name: Name, worker: Worker?, start: Start, at: Size)
     }
   }
 
-  @cut_off(@open_named(name, attempt.worker), :restart, at)
+  @end(@open_named(name, attempt.worker), :cut_off(:restart, at), at)
   id = @attempts.size
   @attempts.push(attempt)
   @open.push(id)
@@ -72,9 +75,8 @@ fn Tracker.finish(
   at: Size,
 ) -> List<AttemptId> {
   candidates = @open_named(name, worker)
-  if candidates is [id] {
-    @attempts[id].ending = :finished(finish, at)
-    @drop_ended(at)
+  if candidates.size == 1 {
+    @end(candidates, :finished(finish, at), at)
     return candidates
   }
 
@@ -97,22 +99,18 @@ fn Tracker.finish(
 fn Tracker.crash(edit self, worker: Worker?, at: Size) -> List<AttemptId> {
   owners = @possible_writers(worker)
   victims = @open.filter(id => worker is none or @attempts[id].worker == worker)
-  @cut_off(victims, :crash, at)
+  @end(victims, :cut_off(:crash, at), at)
   suspects = @open.filter(id => @attempts[id].worker is none)
   @crashes.push(Crash { line: at, worker, victims, suspects })
   owners
 }
 
-fn Tracker.cut_off(edit self, ids: [AttemptId], cause: Cause, at: Size) {
-  for id in ids { @attempts[id].ending = :cut_off(cause, at) }
-  @drop_ended(at)
-}
-
-// Takes the attempts that have ended off the open list, along with their subtests.
-fn Tracker.drop_ended(edit self, at: Size) {
+// Ends these attempts, and cuts off their subtests.
+fn Tracker.end(edit self, ids: [AttemptId], ending: Ending, at: Size) {
   for id in @open {
-    parent = @attempts[id].parent else continue
-    if @attempts[id].ending is :open and @attempts[parent].ending is not :open {
+    if ids.has(id) {
+      @attempts[id].ending = ending
+    } else if @attempts[id].parent is some(parent) and @attempts[parent].ending is not :open {
       @attempts[id].ending = :cut_off(:parent_ended, at)
     }
   }
