@@ -1,4 +1,6 @@
 // Follows which tests are open, to work out who could have written each line.
+part proofs/tracker
+
 import ./history { Attempt, AttemptId, Crash, Ending, History, Start }
 import ./report { Finish, Line, Name, Worker }
 
@@ -7,10 +9,74 @@ type Tracker {
   open: List<AttemptId> = [],  // Ascending, so a parent comes before its subtests.
   crashes: List<Crash> = [],
 }
+  claim every id in @open { id < @attempts.size }
+  claim every id, attempt in @attempts { @open.has(id) == (attempt.ending is :open) }
+
+spec fn are_different(a: Worker?, b: Worker?) -> Bool { a is some(x) and b is some(y) and x != y }
+
+spec fn is_finished_by(attempt: Attempt, line: Line, at: Int) -> Bool {
+  line.event is :finish(name, finish)
+    and attempt.ending is :finished(recorded, recorded_at)
+    and (recorded == finish and recorded_at == at and attempt.name == name)
+    and not are_different(attempt.worker, line.worker)
+}
 
 pub fn track(lines: [Line]) -> History {
+  // An attempt is only finished by a marker with its name and result, from no other worker and no
+  // earlier than its start.
+  claim every attempt in result.attempts {
+    if attempt.ending is :finished(_, at) {
+      attempt.first_line <= at < lines.size and is_finished_by(attempt, lines[at], at)
+    }
+  }
+
+  // No marker finishes two attempts.
+  claim every a, first in result.attempts {
+    every b, second in result.attempts {
+      if first.ending is :finished(_, at)
+          and second.ending is :finished(_, also_at)
+          and at == also_at {
+        a == b
+      }
+    }
+  }
+
+  // Every finishing marker stays on record, whatever comes after it.
+  claim every at, line in lines {
+    if line.event is :finish(_, _) {
+      any attempt in result.attempts { is_finished_by(attempt, line, at) }
+    }
+  }
+
   var tracker = Tracker {}, owners = List<List<AttemptId>>()
-  for at, line in lines { owners.push(tracker.follow(line, at)) }
+  for at, line in lines {
+    invariant every attempt in tracker.attempts { is_before(attempt, at) }
+    invariant every attempt in tracker.attempts {
+      if attempt.ending is :finished(_, end) {
+        attempt.first_line <= end < lines.size and is_finished_by(attempt, lines[end], end)
+      }
+    }
+
+    invariant every a, first in tracker.attempts {
+      every b, second in tracker.attempts {
+        if first.ending is :finished(_, end)
+            and second.ending is :finished(_, also)
+            and end == also {
+          a == b
+        }
+      }
+    }
+
+    invariant every done in 0..at {
+      if lines[done].event is :finish(_, _) {
+        any id in 0..tracker.attempts.size {
+          is_finished_by(tracker.attempts[id], lines[done], done)
+        }
+      }
+    }
+
+    owners.push(tracker.follow(line, at))
+  }
 
   Tracker { attempts, crashes, .. } = take tracker
   History { crashes: crashes.map(crash => without_survivors(crash, attempts)), attempts, owners }
@@ -26,6 +92,17 @@ fn without_survivors(crash: Crash, attempts: [Attempt]) -> Crash {
 
 // Returns the line's possible owners.
 fn Tracker.follow(edit self, line: Line, at: Size) -> List<AttemptId> {
+  claim keeps_the_past(old @attempts, @attempts, at)
+  claim if line.event is :finish(_, _) {
+    any id in 0..@attempts.size {
+      is_finished_by(@attempts[id], line, at) and every other in 0..@attempts.size {
+        other == id or not is_newly_finished(old @attempts, @attempts, other)
+      }
+    }
+  } else {
+    finishes_nothing(old @attempts, @attempts)
+  }
+
   match line.event {
     :run(name) => [@start(name, line.worker, :run, at)]
     :retry(name) => [@start(name, line.worker, :retry, at)]
@@ -49,6 +126,8 @@ fn Tracker.open_named(self, name: [u8], worker: Worker?) -> List<AttemptId> {
 }
 
 fn Tracker.start(edit self, name: Name, worker: Worker?, start: Start, at: Size) -> AttemptId {
+  claim keeps_the_past(old @attempts, @attempts, at) and finishes_nothing(old @attempts, @attempts)
+
   var attempt = Attempt { name, worker, start, first_line: at }
   if report.parent_name(name) is some(parent_name)
       and @open_named(parent_name, worker) is [parent] {
@@ -74,6 +153,16 @@ fn Tracker.finish(
   finish: Finish,
   at: Size,
 ) -> List<AttemptId> {
+  claim keeps_the_past(old @attempts, @attempts, at)
+  claim result.last() is some(id)
+    and id < @attempts.size
+    and @attempts[id].ending == :finished(finish, at)
+    and @attempts[id].name == name
+    and not are_different(@attempts[id].worker, worker)
+    and every other in 0..@attempts.size {
+      other == id or not is_newly_finished(old @attempts, @attempts, other)
+    }
+
   candidates = @open_named(name, worker)
   if candidates.size == 1 {
     @end(candidates, :finished(finish, at), at)
@@ -83,7 +172,15 @@ fn Tracker.finish(
   // The marker fits no open attempt, or several. Guessing could pass a test that never finished,
   // and ignoring it could hide a failure, so it's recorded as an attempt of its own. Any of the
   // candidates may be over now, in which case its parent can write again.
-  for id in candidates { @attempts[id].parent = none }
+  for id in candidates {
+    invariant @attempts.size == old @attempts.size
+    invariant every k, attempt in @attempts {
+      attempt == Attempt { ..(old @attempts)[k], parent: attempt.parent }
+    }
+
+    @attempts[id].parent = none
+  }
+
   @attempts.push(Attempt {
     name,
     worker,
@@ -97,6 +194,8 @@ fn Tracker.finish(
 
 // Returns the marker's possible owners. The suspects stay open, since they may still be writing.
 fn Tracker.crash(edit self, worker: Worker?, at: Size) -> List<AttemptId> {
+  claim keeps_the_past(old @attempts, @attempts, at) and finishes_nothing(old @attempts, @attempts)
+
   owners = @possible_writers(worker)
   victims = @open.filter(id => worker is none or @attempts[id].worker == worker)
   @end(victims, :cut_off(:crash, at), at)
@@ -107,7 +206,31 @@ fn Tracker.crash(edit self, worker: Worker?, at: Size) -> List<AttemptId> {
 
 // Ends these attempts, and cuts off their subtests.
 fn Tracker.end(edit self, ids: [AttemptId], ending: Ending, at: Size) {
-  for id in @open {
+  proved require every id in ids { @open.has(id) }
+  claim @attempts.size == old @attempts.size and @crashes == old @crashes
+  claim every id, attempt in @attempts {
+    attempt == Attempt { ..(old @attempts)[id], ending: attempt.ending }
+      and if ids.has(id) {
+        attempt.ending == ending
+      } else {
+        attempt.ending == (old @attempts)[id].ending
+          or ((old @attempts)[id].ending is :open and attempt.ending == :cut_off(:parent_ended, at))
+      }
+  }
+
+  for done, id in @open {
+    invariant @attempts.size == old @attempts.size
+    invariant every k, attempt in @attempts {
+      attempt == Attempt { ..(old @attempts)[k], ending: attempt.ending }
+        and if ids.has(k) and @open[..done].has(k) {
+          attempt.ending == ending
+        } else {
+          attempt.ending == (old @attempts)[k].ending
+            or ((old @attempts)[k].ending is :open
+              and attempt.ending == :cut_off(:parent_ended, at))
+        }
+    }
+
     if ids.has(id) {
       @attempts[id].ending = ending
     } else if @attempts[id].parent is some(parent) and @attempts[parent].ending is not :open {

@@ -1,0 +1,46 @@
+// How one line may change the attempts, which carries `track`'s claims from each line to the next.
+part of tracker
+
+// Nothing that happened before line `at` is rewritten.
+spec fn keeps_the_past(before: [Attempt], after: [Attempt], at: Int) -> Bool {
+  before.size <= after.size
+    and (every id in 0..before.size { continues(before[id], after[id], at) })
+    and (every id in before.size..after.size {
+      after[id].first_line == at and ends_here_if_at_all(after[id], at)
+    })
+}
+
+spec fn continues(before: Attempt, after: Attempt, at: Int) -> Bool {
+  after.name == before.name
+    and after.worker == before.worker
+    and after.first_line == before.first_line
+    and if before.ending is :open {
+      ends_here_if_at_all(after, at)
+    } else {
+      after.ending == before.ending
+    }
+}
+
+spec fn ends_here_if_at_all(attempt: Attempt, at: Int) -> Bool {
+  match attempt.ending {
+    :open => true
+    :finished(_, line) | :cut_off(_, line) => line == at
+  }
+}
+
+spec fn is_newly_finished(before: [Attempt], after: [Attempt], id: Int) -> Bool {
+  0 <= id < after.size
+    and after[id].ending is :finished(_, _)
+    and (id >= before.size or before[id].ending is :open)
+}
+
+spec fn finishes_nothing(before: [Attempt], after: [Attempt]) -> Bool {
+  every id in 0..after.size { not is_newly_finished(before, after, id) }
+}
+
+spec fn is_before(attempt: Attempt, at: Int) -> Bool {
+  attempt.first_line < at and match attempt.ending {
+    :open => true
+    :finished(_, line) | :cut_off(_, line) => line < at
+  }
+}
