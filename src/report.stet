@@ -38,7 +38,13 @@ pub fn parse(report: [u8]) -> List<Line> {
   lines
 }
 
-pub fn parent_name(name: [u8]) -> [u8]? { name[..try name.find_last('/')] }
+pub fn parent_name(name: [u8]) -> [u8]? {
+  claim if result is some(parent) {
+    parent.size < name.size and name[..parent.size] == parent and name[parent.size] == '/'
+  }
+
+  name[..try name.find_last('/')]
+}
 
 fn parse_line(bytes: [u8]) -> Line {
   claim result.bytes == bytes

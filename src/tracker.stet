@@ -11,6 +11,11 @@ type Tracker {
 }
   claim every id in @open { id < @attempts.size }
   claim every id, attempt in @attempts { @open.has(id) == (attempt.ending is :open) }
+  claim every attempt in @attempts {
+    if attempt.parent is some(parent) {
+      parent < @attempts.size and is_subtest_of(attempt, @attempts[parent])
+    }
+  }
 
 spec fn are_different(a: Worker?, b: Worker?) -> Bool { a is some(x) and b is some(y) and x != y }
 
@@ -19,6 +24,38 @@ spec fn is_finished_by(attempt: Attempt, line: Line, at: Int) -> Bool {
     and attempt.ending is :finished(recorded, recorded_at)
     and (recorded == finish and recorded_at == at and attempt.name == name)
     and not are_different(attempt.worker, line.worker)
+}
+
+spec fn is_subtest_of(child: Attempt, parent: Attempt) -> Bool {
+  child.name.size > parent.name.size
+    and child.name[..parent.name.size] == parent.name
+    and child.name[parent.name.size] == '/'
+    and not are_different(child.worker, parent.worker)
+}
+
+// The attempt was open just before line `at`, and not on some other worker.
+spec fn was_open_on(attempt: Attempt, worker: Worker?, at: Int) -> Bool {
+  attempt.first_line < at and not are_different(attempt.worker, worker) and match attempt.ending {
+    :open => true
+    :finished(_, end) | :cut_off(_, end) => at <= end
+  }
+}
+
+// The owners were all open there, and any other attempt that was had a subtest open.
+spec fn names_all_writers(
+  owners: [AttemptId],
+  attempts: [Attempt],
+  worker: Worker?,
+  at: Int,
+) -> Bool {
+  (every id in owners { id < attempts.size and was_open_on(attempts[id], worker, at) })
+    and every id in 0..attempts.size {
+      if was_open_on(attempts[id], worker, at) and not owners.has(id) {
+        any child in 0..attempts.size {
+          was_open_on(attempts[child], none, at) and is_subtest_of(attempts[child], attempts[id])
+        }
+      }
+    }
 }
 
 pub fn track(lines: [Line]) -> History {
@@ -45,6 +82,14 @@ pub fn track(lines: [Line]) -> History {
   claim every at, line in lines {
     if line.event is :finish(_, _) {
       any attempt in result.attempts { is_finished_by(attempt, line, at) }
+    }
+  }
+
+  // A message's owners are the attempts that could have written it.
+  claim result.owners.size == lines.size
+  claim every at, line in lines {
+    if line.event is :message | :crash {
+      names_all_writers(result.owners[at], result.attempts, line.worker, at)
     }
   }
 
@@ -75,7 +120,23 @@ pub fn track(lines: [Line]) -> History {
       }
     }
 
+    invariant owners.size == at
+    invariant every done in 0..at {
+      if lines[done].event is :message | :crash {
+        names_all_writers(owners[done], tracker.attempts, lines[done].worker, done)
+      }
+    }
+
+    spec before = tracker.attempts
+    spec owners_before = owners
     owners.push(tracker.follow(line, at))
+    prove every done in 0..=at {
+      if lines[done].event is :message | :crash {
+        names_all_writers(owners[done], tracker.attempts, lines[done].worker, done)
+      }
+    } by {
+      writers_stay_named(owners[done], before, tracker.attempts, lines[done].worker, done, at)
+    }
   }
 
   Tracker { attempts, crashes, .. } = take tracker
@@ -93,6 +154,11 @@ fn without_survivors(crash: Crash, attempts: [Attempt]) -> Crash {
 // Returns the line's possible owners.
 fn Tracker.follow(edit self, line: Line, at: Size) -> List<AttemptId> {
   claim keeps_the_past(old @attempts, @attempts, at)
+  claim if line.event is :message | :crash
+      and every attempt in old @attempts { is_before(attempt, at) } {
+    names_all_writers(result, old @attempts, line.worker, at)
+  }
+
   claim if line.event is :finish(_, _) {
     any id in 0..@attempts.size {
       is_finished_by(@attempts[id], line, at) and every other in 0..@attempts.size {
@@ -117,6 +183,8 @@ fn could_be_same(a: Worker?, b: Worker?) -> Bool { a is none or b is none or a =
 
 // Indentation is no evidence here, since a test can print any number of spaces.
 fn Tracker.possible_writers(self, worker: Worker?) -> List<AttemptId> {
+  claim are_open_writers(result, @attempts, worker)
+
   waiting = Set.of(@open.filter_map(id => @attempts[id].parent))
   @open.filter(id => could_be_same(@attempts[id].worker, worker) and not waiting.has(id))
 }
@@ -176,6 +244,7 @@ fn Tracker.finish(
     invariant @attempts.size == old @attempts.size
     invariant every k, attempt in @attempts {
       attempt == Attempt { ..(old @attempts)[k], parent: attempt.parent }
+        and (attempt.parent is none or attempt.parent == (old @attempts)[k].parent)
     }
 
     @attempts[id].parent = none
@@ -195,6 +264,7 @@ fn Tracker.finish(
 // Returns the marker's possible owners. The suspects stay open, since they may still be writing.
 fn Tracker.crash(edit self, worker: Worker?, at: Size) -> List<AttemptId> {
   claim keeps_the_past(old @attempts, @attempts, at) and finishes_nothing(old @attempts, @attempts)
+  claim are_open_writers(result, old @attempts, worker)
 
   owners = @possible_writers(worker)
   victims = @open.filter(id => worker is none or @attempts[id].worker == worker)

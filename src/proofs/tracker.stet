@@ -44,3 +44,35 @@ spec fn is_before(attempt: Attempt, at: Int) -> Bool {
     :finished(_, line) | :cut_off(_, line) => line < at
   }
 }
+
+// This is `names_all_writers` for the line that's being read.
+spec fn are_open_writers(owners: [AttemptId], attempts: [Attempt], worker: Worker?) -> Bool {
+  (every id in owners {
+    id < attempts.size
+      and attempts[id].ending is :open
+      and not are_different(attempts[id].worker, worker)
+  })
+    and every id in 0..attempts.size {
+      if attempts[id].ending is :open
+          and not are_different(attempts[id].worker, worker)
+          and not owners.has(id) {
+        any child in 0..attempts.size {
+          attempts[child].ending is :open and is_subtest_of(attempts[child], attempts[id])
+        }
+      }
+    }
+}
+
+proof fn writers_stay_named(
+  owners: [AttemptId],
+  before: [Attempt],
+  after: [Attempt],
+  worker: Worker?,
+  line: Int,
+  at: Int,
+) {
+  require keeps_the_past(before, after, at) and line <= at
+  claim if names_all_writers(owners, before, worker, line) {
+    names_all_writers(owners, after, worker, line)
+  }
+}
