@@ -58,6 +58,14 @@ spec fn names_all_writers(
     }
 }
 
+spec fn names_all_unfinished(crash: Crash, attempts: [Attempt], worker: Worker?) -> Bool {
+  every id, attempt in attempts {
+    if attempt.ending is not :finished(_, _) and was_open_on(attempt, worker, crash.line) {
+      crash.victims.has(id) or crash.suspects.has(id)
+    }
+  }
+}
+
 pub fn track(lines: [Line]) -> History {
   // An attempt is only finished by a marker with its name and result, from no other worker and no
   // earlier than its start.
@@ -90,6 +98,15 @@ pub fn track(lines: [Line]) -> History {
   claim every at, line in lines {
     if line.event is :message | :crash {
       names_all_writers(result.owners[at], result.attempts, line.worker, at)
+    }
+  }
+
+  // Each crash is reported, with every attempt that it could have left unfinished.
+  claim every at, line in lines {
+    if line.event is :crash {
+      any crash in result.crashes {
+        crash.line == at and names_all_unfinished(crash, result.attempts, line.worker)
+      }
     }
   }
 
@@ -127,6 +144,15 @@ pub fn track(lines: [Line]) -> History {
       }
     }
 
+    invariant every done in 0..at {
+      if lines[done].event is :crash {
+        any k in 0..tracker.crashes.size {
+          tracker.crashes[k].line == done
+            and names_all_unfinished(tracker.crashes[k], tracker.attempts, lines[done].worker)
+        }
+      }
+    }
+
     spec before = tracker.attempts
     spec owners_before = owners
     owners.push(tracker.follow(line, at))
@@ -157,6 +183,12 @@ fn Tracker.follow(edit self, line: Line, at: Size) -> List<AttemptId> {
   claim if line.event is :message | :crash
       and every attempt in old @attempts { is_before(attempt, at) } {
     names_all_writers(result, old @attempts, line.worker, at)
+  }
+
+  claim if line.event is :crash {
+    adds_crash(old self, self, line.worker, at)
+  } else {
+    @crashes == old @crashes
   }
 
   claim if line.event is :finish(_, _) {
@@ -265,11 +297,12 @@ fn Tracker.finish(
 fn Tracker.crash(edit self, worker: Worker?, at: Size) -> List<AttemptId> {
   claim keeps_the_past(old @attempts, @attempts, at) and finishes_nothing(old @attempts, @attempts)
   claim are_open_writers(result, old @attempts, worker)
+  claim adds_crash(old self, self, worker, at)
 
   owners = @possible_writers(worker)
   victims = @open.filter(id => worker is none or @attempts[id].worker == worker)
+  suspects = @open.filter(id => worker is not none and @attempts[id].worker is none)
   @end(victims, :cut_off(:crash, at), at)
-  suspects = @open.filter(id => @attempts[id].worker is none)
   @crashes.push(Crash { line: at, worker, victims, suspects })
   owners
 }

@@ -76,3 +76,14 @@ proof fn writers_stay_named(
     names_all_writers(owners, after, worker, line)
   }
 }
+
+spec fn adds_crash(before: Tracker, after: Tracker, worker: Worker?, at: Int) -> Bool {
+  after.crashes.last() is some(crash)
+    and after.crashes == before.crashes + [crash]
+    and crash.line == at
+    and every id, attempt in before.attempts {
+      if attempt.ending is :open and not are_different(attempt.worker, worker) {
+        crash.victims.has(id) or crash.suspects.has(id)
+      }
+    }
+}
