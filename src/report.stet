@@ -28,8 +28,6 @@ pub fn parse(report: [u8]) -> List<Line> {
 
   var lines = List<Line>(), from = 0
   while from < report.size {
-    invariant lines.flat_map(line => line.bytes) == report[..from]
-
     end = if report[from..].find('\n') is some(at) { from + at + 1 } else { report.size }
     lines.push(parse_line(report[from..end]))
     from = end

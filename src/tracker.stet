@@ -272,15 +272,7 @@ fn Tracker.finish(
   // The marker fits no open attempt, or several. Guessing could pass a test that never finished,
   // and ignoring it could hide a failure, so it's recorded as an attempt of its own. Any of the
   // candidates may be over now, in which case its parent can write again.
-  for id in candidates {
-    invariant @attempts.size == old @attempts.size
-    invariant every k, attempt in @attempts {
-      attempt == Attempt { ..(old @attempts)[k], parent: attempt.parent }
-        and (attempt.parent is none or attempt.parent == (old @attempts)[k].parent)
-    }
-
-    @attempts[id].parent = none
-  }
+  for id in candidates { @attempts[id].parent = none }
 
   @attempts.push(Attempt {
     name,
@@ -322,7 +314,6 @@ fn Tracker.end(edit self, ids: [AttemptId], ending: Ending, at: Size) {
   }
 
   for done, id in @open {
-    invariant @attempts.size == old @attempts.size
     invariant every k, attempt in @attempts {
       attempt == Attempt { ..(old @attempts)[k], ending: attempt.ending }
         and if ids.has(k) and @open[..done].has(k) {

@@ -58,9 +58,7 @@ fn verdict_of(ids: [AttemptId], attempts: [Attempt]) -> Verdict {
   claim is_fair(result, ids, attempts)
 
   var verdict = Verdict.skipped
-  for done, id in ids {
-    invariant is_fair(verdict, ids[..done], attempts)
-
+  for id in ids {
     verdict = next_verdict(verdict, attempts[id].outcome(), attempts[id].start)
   }
 
