@@ -1,5 +1,5 @@
 // Follows which tests are open, to work out who could have written each line.
-part proofs/tracker
+part tracker_rules, proofs/tracker
 
 import ./history { Attempt, AttemptId, Crash, Ending, History, Start }
 import ./report { Finish, Line, Name, Worker }
@@ -17,144 +17,23 @@ type Tracker {
     }
   }
 
-spec fn are_different(a: Worker?, b: Worker?) -> Bool { a is some(x) and b is some(y) and x != y }
-
-spec fn is_finished_by(attempt: Attempt, line: Line, at: Int) -> Bool {
-  line.event is :finish(name, finish)
-    and attempt.ending is :finished(recorded, recorded_at)
-    and (recorded == finish and recorded_at == at and attempt.name == name)
-    and not are_different(attempt.worker, line.worker)
-}
-
-spec fn is_subtest_of(child: Attempt, parent: Attempt) -> Bool {
-  child.name.size > parent.name.size
-    and child.name[..parent.name.size] == parent.name
-    and child.name[parent.name.size] == '/'
-    and not are_different(child.worker, parent.worker)
-}
-
-// The attempt was open just before line `at`, and not on some other worker.
-spec fn was_open_on(attempt: Attempt, worker: Worker?, at: Int) -> Bool {
-  attempt.first_line < at and not are_different(attempt.worker, worker) and match attempt.ending {
-    :open => true
-    :finished(_, end) | :cut_off(_, end) => at <= end
-  }
-}
-
-// The owners were all open there, and any other attempt that was had a subtest open.
-spec fn names_all_writers(
-  owners: [AttemptId],
-  attempts: [Attempt],
-  worker: Worker?,
-  at: Int,
-) -> Bool {
-  (every id in owners { id < attempts.size and was_open_on(attempts[id], worker, at) })
-    and every id in 0..attempts.size {
-      if was_open_on(attempts[id], worker, at) and not owners.has(id) {
-        any child in 0..attempts.size {
-          was_open_on(attempts[child], none, at) and is_subtest_of(attempts[child], attempts[id])
-        }
-      }
-    }
-}
-
-spec fn names_all_unfinished(crash: Crash, attempts: [Attempt], worker: Worker?) -> Bool {
-  every id, attempt in attempts {
-    if attempt.ending is not :finished(_, _) and was_open_on(attempt, worker, crash.line) {
-      crash.victims.has(id) or crash.suspects.has(id)
-    }
-  }
-}
-
 pub fn track(lines: [Line]) -> History {
-  // An attempt is only finished by a marker with its name and result, from no other worker and no
-  // earlier than its start.
-  claim every attempt in result.attempts {
-    if attempt.ending is :finished(_, at) {
-      attempt.first_line <= at < lines.size and is_finished_by(attempt, lines[at], at)
-    }
-  }
-
-  // No marker finishes two attempts.
-  claim every a, first in result.attempts {
-    every b, second in result.attempts {
-      if first.ending is :finished(_, at)
-          and second.ending is :finished(_, also_at)
-          and at == also_at {
-        a == b
-      }
-    }
-  }
-
-  // Every finishing marker stays on record, whatever comes after it.
-  claim every at, line in lines {
-    if line.event is :finish(_, _) {
-      any attempt in result.attempts { is_finished_by(attempt, line, at) }
-    }
-  }
-
-  // A message's owners are the attempts that could have written it.
-  claim result.owners.size == lines.size
-  claim every at, line in lines {
-    if line.event is :message | :crash {
-      names_all_writers(result.owners[at], result.attempts, line.worker, at)
-    }
-  }
-
-  // Each crash is reported, with every attempt that it could have left unfinished.
-  claim every at, line in lines {
-    if line.event is :crash {
-      any crash in result.crashes {
-        crash.line == at and names_all_unfinished(crash, result.attempts, line.worker)
-      }
-    }
-  }
+  claim only_own_markers_finish(result.attempts, lines)
+  claim no_marker_is_shared(result.attempts)
+  claim no_result_is_lost(result.attempts, lines, lines.size)
+  claim every_writer_is_named(result.owners, result.attempts, lines, lines.size)
+  claim every_crash_is_reported(result.crashes, result.attempts, lines, lines.size)
 
   var tracker = Tracker {}, owners = List<List<AttemptId>>()
   for at, line in lines {
     invariant every attempt in tracker.attempts { is_before(attempt, at) }
-    invariant every attempt in tracker.attempts {
-      if attempt.ending is :finished(_, end) {
-        attempt.first_line <= end < lines.size and is_finished_by(attempt, lines[end], end)
-      }
-    }
-
-    invariant every a, first in tracker.attempts {
-      every b, second in tracker.attempts {
-        if first.ending is :finished(_, end)
-            and second.ending is :finished(_, also)
-            and end == also {
-          a == b
-        }
-      }
-    }
-
-    invariant every done in 0..at {
-      if lines[done].event is :finish(_, _) {
-        any id in 0..tracker.attempts.size {
-          is_finished_by(tracker.attempts[id], lines[done], done)
-        }
-      }
-    }
-
-    invariant owners.size == at
-    invariant every done in 0..at {
-      if lines[done].event is :message | :crash {
-        names_all_writers(owners[done], tracker.attempts, lines[done].worker, done)
-      }
-    }
-
-    invariant every done in 0..at {
-      if lines[done].event is :crash {
-        any k in 0..tracker.crashes.size {
-          tracker.crashes[k].line == done
-            and names_all_unfinished(tracker.crashes[k], tracker.attempts, lines[done].worker)
-        }
-      }
-    }
+    invariant only_own_markers_finish(tracker.attempts, lines)
+    invariant no_marker_is_shared(tracker.attempts)
+    invariant no_result_is_lost(tracker.attempts, lines, at)
+    invariant every_writer_is_named(owners, tracker.attempts, lines, at)
+    invariant every_crash_is_reported(tracker.crashes, tracker.attempts, lines, at)
 
     spec before = tracker.attempts
-    spec owners_before = owners
     owners.push(tracker.follow(line, at))
     prove every done in 0..=at {
       if lines[done].event is :message | :crash {
@@ -304,25 +183,12 @@ fn Tracker.end(edit self, ids: [AttemptId], ending: Ending, at: Size) {
   proved require every id in ids { @open.has(id) }
   claim @attempts.size == old @attempts.size and @crashes == old @crashes
   claim every id, attempt in @attempts {
-    attempt == Attempt { ..(old @attempts)[id], ending: attempt.ending }
-      and if ids.has(id) {
-        attempt.ending == ending
-      } else {
-        attempt.ending == (old @attempts)[id].ending
-          or ((old @attempts)[id].ending is :open and attempt.ending == :cut_off(:parent_ended, at))
-      }
+    is_ended_if(ids.has(id), (old @attempts)[id], attempt, ending, at)
   }
 
   for done, id in @open {
     invariant every k, attempt in @attempts {
-      attempt == Attempt { ..(old @attempts)[k], ending: attempt.ending }
-        and if ids.has(k) and @open[..done].has(k) {
-          attempt.ending == ending
-        } else {
-          attempt.ending == (old @attempts)[k].ending
-            or ((old @attempts)[k].ending is :open
-              and attempt.ending == :cut_off(:parent_ended, at))
-        }
+      is_ended_if(ids.has(k) and @open[..done].has(k), (old @attempts)[k], attempt, ending, at)
     }
 
     if ids.has(id) {

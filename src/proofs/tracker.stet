@@ -87,3 +87,20 @@ spec fn adds_crash(before: Tracker, after: Tracker, worker: Worker?, at: Int) ->
       }
     }
 }
+
+// A chosen attempt gets this ending. Any other is left alone, or cut off with its parent.
+spec fn is_ended_if(
+  is_chosen: Bool,
+  before: Attempt,
+  after: Attempt,
+  ending: Ending,
+  at: Size,
+) -> Bool {
+  after == Attempt { ..before, ending: after.ending }
+    and if is_chosen {
+      after.ending == ending
+    } else {
+      after.ending == before.ending
+        or (before.ending is :open and after.ending == :cut_off(:parent_ended, at))
+    }
+}
