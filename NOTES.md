@@ -21,3 +21,21 @@ guesses against the real runner.
 4. A successful retry never erases the earlier failure.
 5. Every test that a crash left unfinished is named.
 6. On a sequential run, the transcripts and outcomes are the old reader's.
+
+## Other rules
+- A marker has to begin its line, after any tag and indent. It's a message if it's indented further
+  than its name's depth, or if it's a finishing marker with no duration.
+- A finishing marker that fits no open attempt, or several, finishes none of them. It's listed as an
+  attempt of its own, an "unmatched marker".
+- When a test ends, its open subtests are interrupted. A parent's result is its own marker's, whatever
+  its subtests did.
+- A failed or interrupted test only becomes "passed on retry" by a retry of it, or of a parent that
+  runs it again. A plain second run that passes, or a retry that's skipped, changes nothing.
+- A retry that passes is "passed on retry" even if the report has lost the attempt before it.
+- If a named worker crashes, a test whose worker is unknown stays open. It's listed under that crash
+  unless it goes on to finish.
+- A run is sequential if each test ends before an unrelated one starts, by its marker or by a crash
+  that's known to be its worker's. If it just goes silent, the old reader takes it to be over, and
+  this one keeps it as a possible owner.
+- The text output keeps a line's bytes, including color codes, and adds a newline to a last line that
+  has none. Headings replace a name's control characters, and both outputs replace its invalid UTF-8.
