@@ -45,7 +45,7 @@ exits with 0 if they agree and 1 if they don't. Otherwise the exit code is:
 |-|-|
 | 0 | Every test passed or was skipped. |
 | 1 | A test failed or was interrupted, something crashed, or there were no tests. |
-| 2 | An option was wrong, or the report couldn't be read. |
+| 2 | An option was wrong, the report couldn't be read, or the output couldn't be written. |
 | 3 | Nothing is still failing, but a test needed a retry. |
 
 ## The format
@@ -71,11 +71,11 @@ Proved, for every report:
   subtest open. They include no test that wasn't open.
 - Each crash lists every attempt that was open, could have been on that worker, and never finished.
 
-Only tested: recognizing tags and markers, which worker a subtest inherits, when an attempt counts
-as cut off, the verdict after a longer series of attempts, printing the text and the JSON, and all
-of the Go code. So is the match with the old reader, on sequential runs that are simulated and
-reported by the Go writer. Simulated parallel runs, with tags dropped at random, check the owners
-and outcomes against what really happened.
+Only tested: recognizing tags and markers, who owns a start or finishing marker's line, which worker
+a subtest inherits, when an attempt counts as cut off, which verdict wins when several fit, printing
+the text and the JSON, and all of the Go code. So is the match with the old reader, on sequential
+runs that are simulated and reported by the Go writer. Simulated parallel runs, with tags dropped at
+random, check the owners and outcomes against what really happened.
 
 The report is held in memory. A million lines from 16 workers take under a second and about 400 MB,
 or 700 MB as JSON. Time, memory and output grow with the number of tests that are open at once,
