@@ -12,6 +12,8 @@ guesses against the real runner.
   were workers. It interrupts every open test.
 - **Can a test print a marker?** What it logs is indented so that it can't be one. But the format has
   no escapes, so a marker that it prints directly is taken as real.
+- **Does a retry on one worker replace an attempt that has gone silent on another?** Taken as no,
+  since that attempt may still be running and may yet fail. The test is "interrupted".
 - **Should a successful retry fail the build?** It has an exit code of its own, so CI can choose.
 
 ## Rules that must always hold
@@ -30,7 +32,10 @@ guesses against the real runner.
 - When a test ends, its open subtests are interrupted. A parent's result is its own marker's, whatever
   its subtests did.
 - A failed or interrupted test only becomes "passed on retry" by a retry of it, or of a parent that
-  runs it again. A plain second run that passes, or a retry that's skipped, changes nothing.
+  runs it again. The retry has to pass, and every attempt that went wrong has to be over by its
+  marker. A plain second run that passes, or a retry that's skipped, changes nothing.
+- If several attempts went wrong and no retry made up for them, the one that began last decides
+  between "failed" and "interrupted".
 - A retry that passes is "passed on retry" even if the report has lost the attempt before it.
 - If a named worker crashes, a test whose worker is unknown stays open. It's listed under that crash
   unless it goes on to finish.

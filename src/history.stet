@@ -19,6 +19,7 @@ pub data Attempt {
   start: Start,
   first_line: Size,
   parent: AttemptId? = none,  // The attempt that's known to be waiting for this one.
+  retry_line: Size? = none,   // Its own retry marker, or else that of the retry it's within.
   ending: Ending = :open,
 }
 
@@ -30,6 +31,13 @@ pub type Start =
 
 // An attempt that's still open when the report ends was interrupted too.
 pub type Ending = open | finished(Finish, line: Size) | cut_off(Cause, line: Size)
+
+pub fn Ending.line(self) -> Size? {
+  match self {
+    :open => none
+    :finished(_, at) | :cut_off(_, at) => at
+  }
+}
 
 pub type Cause = crash | restart | parent_ended
 

@@ -64,10 +64,7 @@ fn attempt_entry(attempt: Attempt, possible_lines: [Size], history: History) -> 
       :cut_off(cause, _) => cause.name
       :finished(_, _) => none
     },
-    ended_at: match attempt.ending {
-      :open => none
-      :cut_off(_, at) | :finished(_, at) => line_number(at)
-    },
+    ended_at: attempt.ending.line().map(line_number),
     lines: possible_lines.filter(at => not history.is_uncertain(at)).map(line_number),
     uncertain_lines: possible_lines.filter(at => history.is_uncertain(at)).map(line_number),
   }

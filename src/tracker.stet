@@ -108,12 +108,14 @@ fn Tracker.start(edit self, name: Name, worker: Worker?, start: Start, at: Size)
   claim keeps_the_past(old @attempts, @attempts, at) and finishes_nothing(old @attempts, @attempts)
 
   var attempt = Attempt { name, worker, start, first_line: at }
+  if start is :retry { attempt.retry_line = at }
   if report.parent_name(name) is some(parent_name)
       and @open_named(parent_name, worker) is [parent] {
     attempt.parent = parent
     attempt.worker = worker else @attempts[parent].worker
-    if start is :run and @attempts[parent].start is :retry | :within_retry {
+    if start is :run and @attempts[parent].retry_line is some(retry_line) {
       attempt.start = :within_retry
+      attempt.retry_line = retry_line
     }
   }
 

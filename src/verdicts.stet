@@ -1,5 +1,5 @@
 // Gives each test one verdict, from all of its attempts.
-import ./history { Attempt, AttemptId, Outcome, Start }
+import ./history { Attempt, AttemptId }
 import ./report { Name }
 
 pub table Verdict | label: Str {
@@ -18,16 +18,41 @@ spec fn went_wrong(attempt: Attempt) -> Bool {
   attempt.ending is not :finished(:passed | :skipped, _)
 }
 
+// A retry passed, and its marker came no earlier than the end of the attempt that went wrong.
+spec fn makes_up_for(retry: Attempt, wrong: Attempt) -> Bool {
+  has_passed(retry) and retry.retry_line is some(retried_at) and match wrong.ending {
+    :open => false
+    :finished(_, end) | :cut_off(_, end) => end <= retried_at
+  }
+}
+
+spec fn still_counts(attempt: Attempt, ids: [AttemptId], attempts: [Attempt]) -> Bool {
+  went_wrong(attempt) and every id in ids { not makes_up_for(attempts[id], attempt) }
+}
+
+spec fn is_last_to_count(k: Int, ids: [AttemptId], attempts: [Attempt]) -> Bool {
+  still_counts(attempts[ids[k]], ids, attempts)
+    and every later in k + 1..ids.size { not still_counts(attempts[ids[later]], ids, attempts) }
+}
+
+// A retry marker shows that something went wrong, even if the report has lost that attempt.
+spec fn shows_trouble(attempt: Attempt) -> Bool {
+  went_wrong(attempt) or (has_passed(attempt) and attempt.start is :retry)
+}
+
 // The verdict is borne out by these attempts, and hides nothing that went wrong in them.
 spec fn is_fair(verdict: Verdict, ids: [AttemptId], attempts: [Attempt]) -> Bool {
   match verdict {
     :passed => (any id in ids { has_passed(attempts[id]) })
-      and every id in ids { not went_wrong(attempts[id]) }
-    :passed_on_retry => any id in ids {
-      has_passed(attempts[id]) and attempts[id].start is :retry | :within_retry
+      and every id in ids { not shows_trouble(attempts[id]) }
+    :passed_on_retry => (any id in ids { shows_trouble(attempts[id]) })
+      and every id in ids { not still_counts(attempts[id], ids, attempts) }
+    :failed => any k, id in ids {
+      is_last_to_count(k, ids, attempts) and attempts[id].ending is :finished(:failed, _)
     }
-    :failed => any id in ids { attempts[id].ending is :finished(:failed, _) }
-    :interrupted => any id in ids { attempts[id].ending is :open | :cut_off(_, _) }
+    :interrupted => any k, id in ids {
+      is_last_to_count(k, ids, attempts) and attempts[id].ending is :open | :cut_off(_, _)
+    }
     :skipped => every id in ids { attempts[id].ending is :finished(:skipped, _) }
   }
 }
@@ -57,23 +82,54 @@ fn verdict_of(ids: [AttemptId], attempts: [Attempt]) -> Verdict {
   require every id in ids { id < attempts.size }
   claim is_fair(result, ids, attempts)
 
-  var verdict = Verdict.skipped
-  for id in ids {
-    verdict = next_verdict(verdict, attempts[id].outcome(), attempts[id].start)
+  last_retry = last_passed_retry(ids, attempts)
+  prove every id in ids {
+    is_unresolved(attempts[id], last_retry) == still_counts(attempts[id], ids, attempts)
   }
 
-  verdict
+  if ids.find_last_where(id => is_unresolved(attempts[id], last_retry)) is some(k) {
+    prove is_last_to_count(k, ids, attempts)
+    return if attempts[ids[k]].outcome() is :failed { :failed } else { :interrupted }
+  }
+
+  if ids.any(id => needed_a_retry(attempts[id])) { return :passed_on_retry }
+  if ids.any(id => attempts[id].outcome() is :passed) { :passed } else { :skipped }
 }
 
-table next_verdict(so_far: Verdict, outcome: Outcome, start: Start) -> Verdict {
-  _                       | :failed      | _             => :failed
-  _                       | :interrupted | _             => :interrupted
-  _                       | :skipped     | _             => so_far
-  // A retry marker shows that something went wrong, even if the report has lost that attempt.
-  _                       | :passed      | :retry        => :passed_on_retry
-  :failed or :interrupted | :passed      | :within_retry => :passed_on_retry
-  :skipped                | :passed      | _             => :passed
-  _                       | :passed      | _             => so_far
+// Returns the line of the latest retry marker that led to a pass.
+fn last_passed_retry(ids: [AttemptId], attempts: [Attempt]) -> Size? {
+  require every id in ids { id < attempts.size }
+  claim if result is some(at) {
+    any id in ids { has_passed(attempts[id]) and attempts[id].retry_line == at }
+  }
+
+  claim every id in ids {
+    if has_passed(attempts[id]) and attempts[id].retry_line is some(at) {
+      result is some(last) and at <= last
+    }
+  }
+
+  ids
+    .filter_map(id => if attempts[id].outcome() is :passed {
+      attempts[id].retry_line
+    } else {
+      none
+    })
+    .max()
+}
+
+// Attempts can overlap, so a retry that began later than another attempt needn't be a retry of it.
+fn is_unresolved(attempt: Attempt, last_retry: Size?) -> Bool {
+  was_retried = attempt.ending.line() is some(end) and last_retry is some(at) and end <= at
+  attempt.outcome() is :failed | :interrupted and not was_retried
+}
+
+fn needed_a_retry(attempt: Attempt) -> Bool {
+  match attempt.outcome() {
+    :failed | :interrupted => true
+    :passed => attempt.start is :retry
+    :skipped => false
+  }
 }
 
 pub table Status  | exit_code: u8 {
@@ -90,6 +146,12 @@ pub fn status(tests: [Test], had_crash: Bool) -> Status {
     == (not had_crash
       and tests.size > 0
       and every each in tests { each.verdict is :passed | :skipped })
+
+  // It exits with 3 if the only trouble was put right by retries, and otherwise with 1.
+  claim (result.exit_code == 3)
+    == (not had_crash
+      and (any each in tests { each.verdict is :passed_on_retry })
+      and every each in tests { each.verdict is not :failed | :interrupted })
 
   if had_crash or tests.is_empty() or tests.any(each => each.verdict is :failed | :interrupted) {
     :not_passed

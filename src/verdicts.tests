@@ -40,6 +40,28 @@ test "a retried parent redeems only the subtests that it runs again" {
   expect tests.map(each => each.attempts) == [[0, 4], [1, 5], [2, 6], [3]]
 }
 
+test "a retry doesn't make up for an attempt that was still running when it began" {
+  overlap = "[w1] {run}[w2] {retry}"
+  expect first_verdict([overlap, "[w2] ", passes, "[w1] ", failure]) == :failed
+  expect first_verdict([overlap, "[w1] ", failure, "[w2] ", passes]) == :failed
+  expect first_verdict([overlap, "[w2] ", passes, "[w1] !!! CRASH: killed\n"]) == :interrupted
+  expect first_verdict([overlap, "[w2] ", passes]) == :interrupted
+  expect first_verdict(["[w1] {run}[w2] {run}[w2] {failure}[w2] {retry}[w2] {passes}"])
+    == :interrupted
+  expect first_verdict(["[w1] {run}[w1] {failure}[w2] {retry}[w2] {passes}"]) == :passed_on_retry
+}
+
+test "a parent's retry doesn't make up for a subtest that fails during it" {
+  twice = ["FAIL", "PASS"].map(word => "=== RUN   A/x\n--- {word}: A/x (0.0s)\n").join("")
+  expect tests_of([retry, twice, passes]).map(each => each.verdict) == [:passed_on_retry, :failed]
+}
+
+test "a retry reaches the subtests of its subtests" {
+  nested = "=== RUN   A/x\n=== RUN   A/x/y\n"
+  expect tests_of([run, nested, retry, nested, "--- PASS: A/x/y (0.0s)\n"])[2].verdict
+    == :passed_on_retry
+}
+
 test "a run's status" {
   expect status(tests_of([run, passes]), false) == :passed
   expect status(tests_of([run, skips]), false) == :passed
