@@ -18,7 +18,8 @@ pub data Attempt {
   worker: Worker?,
   start: Start,
   first_line: Size,
-  parent: AttemptId? = none,  // The attempt that's known to be waiting for this one.
+  parent: AttemptId? = none,  // The attempt that it's known to be a subtest of.
+  may_be_over: Bool = false,  // A finishing marker fitted both it and another attempt.
   retry_line: Size? = none,   // Its own retry marker, or else that of the retry it's within.
   ending: Ending = :open,
 }

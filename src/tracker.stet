@@ -96,8 +96,12 @@ fn could_be_same(a: Worker?, b: Worker?) -> Bool { a is none or b is none or a =
 fn Tracker.possible_writers(self, worker: Worker?) -> List<AttemptId> {
   claim are_open_writers(result, @attempts, worker)
 
-  waiting = Set.of(@open.filter_map(id => @attempts[id].parent))
+  waiting = Set.of(@open.filter_map(id => waiting_parent(@attempts[id])))
   @open.filter(id => could_be_same(@attempts[id].worker, worker) and not waiting.has(id))
+}
+
+fn waiting_parent(subtest: Attempt) -> AttemptId? {
+  if subtest.may_be_over { none } else { subtest.parent }
 }
 
 fn Tracker.open_named(self, name: [u8], worker: Worker?) -> List<AttemptId> {
@@ -153,7 +157,7 @@ fn Tracker.finish(
   // The marker fits no open attempt, or several. Guessing could pass a test that never finished,
   // and ignoring it could hide a failure, so it's recorded as an attempt of its own. Any of the
   // candidates may be over now, in which case its parent can write again.
-  for id in candidates { @attempts[id].parent = none }
+  for id in candidates { @attempts[id].may_be_over = true }
 
   @attempts.push(Attempt {
     name,

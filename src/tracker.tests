@@ -70,6 +70,21 @@ test "a marker that fits two attempts finishes neither, and lets their parents w
   expect run.owners[4] == [2, 3, 4] and run.owners[5] == [0, 2]
 }
 
+test "a subtest that may be over still ends with its parent" {
+  run = history_of([
+    "[w1] === RUN   A",
+    "[w2] === RUN   A",
+    "[w1]     === RUN   A/x",
+    "[w2]     === RUN   A/x",
+    "    --- PASS: A/x (0.0s)",
+    "[w1] --- PASS: A (0.0s)",
+    "[w1] === RUN   B",
+    "[w1] !!! CRASH: killed",
+  ])
+  expect run.endings()[2] == :cut_off(:parent_ended, 5)
+  expect run.owners[7] == [5] and run.crashes[0].victims == [5]
+}
+
 test "a worker's crash interrupts its tests and no others" {
   run = history_of([
     "[w1] === RUN   A",
