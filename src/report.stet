@@ -1,4 +1,5 @@
 // The report format: splits a report into lines, and recognizes the markers.
+part report_rules
 
 // A test's full name, such as TestCart/coupon. Like the rest of a report, it needn't be UTF-8.
 pub type Name = List<u8>
@@ -25,9 +26,15 @@ const indent_width = 4
 pub fn parse(report: [u8]) -> List<Line> {
   // The lines make up the report, with nothing lost, added or moved.
   claim result.flat_map(line => line.bytes) == report
+  claim every at, line in result { is_whole_line(line.bytes, at == result.size - 1) }
+  claim every line in result { is_read_right(line) }
 
   var lines = List<Line>(), from = 0
   while from < report.size {
+    invariant every at, line in lines {
+      is_whole_line(line.bytes, at == lines.size - 1 and from == report.size)
+    }
+
     end = if report[from..].find('\n') is some(at) { from + at + 1 } else { report.size }
     lines.push(parse_line(report[from..end]))
     from = end
@@ -46,6 +53,7 @@ pub fn parent_name(name: [u8]) -> [u8]? {
 
 fn parse_line(bytes: [u8]) -> Line {
   claim result.bytes == bytes
+  claim is_read_right(result)
 
   without_lf = bytes.strip_suffix("\n") else bytes
   text = without_lf.strip_suffix("\r") else without_lf
@@ -56,24 +64,49 @@ fn parse_line(bytes: [u8]) -> Line {
 
 // Only a tag like "[w2] " names a worker, so that "[INFO] " stays part of a message.
 fn cut_worker(text: [u8]) -> (Worker, [u8])? {
+  claim if result is some((worker, rest)) {
+    has_tag(text, worker.bytes) and rest == text[worker.size + 3..]
+  } else {
+    every end in 1..=text.size { not has_tag(text, text[1..end]) }
+  }
+
   (number, rest) = (try text.strip_prefix("[w")).cut(']')
   if not is_digits(number) { return none }
   ("w{try number.utf8()}", try (try rest).strip_prefix(" "))
 }
 
 fn parse_event(text: [u8]) -> Event {
+  claim is_event_of(result, text)
+
   if text.starts_with("!!! CRASH: ") { return :crash }
 
-  indent = text.skip(0, " ")
-  body = text[indent..]
-  if body.strip_prefix("=== RUN   ") is some(name) and fits(name, indent) { return :run(name) }
-  if body.strip_prefix("=== RETRY ") is some(name) and fits(name, indent) { return :retry(name) }
+  if marked_name(text, "=== RUN   ") is some(name) { return :run(name) }
+  if marked_name(text, "=== RETRY ") is some(name) { return :retry(name) }
+
+  untimed = strip_duration(text) else return :message
+  prove every name: Name {
+    is_timed_marker(text, "--- PASS: ", name) == is_marker(untimed, "--- PASS: ", name)
+      and is_timed_marker(text, "--- FAIL: ", name) == is_marker(untimed, "--- FAIL: ", name)
+      and is_timed_marker(text, "--- SKIP: ", name) == is_marker(untimed, "--- SKIP: ", name)
+  }
+
   for finish in Finish.all {
-    rest = body.strip_prefix(finish.marker) else continue
-    if strip_duration(rest) is some(name) and fits(name, indent) { return :finish(name, finish) }
+    if marked_name(untimed, finish.marker) is some(name) { return :finish(name, finish) }
   }
 
   :message
+}
+
+fn marked_name(text: [u8], words: [u8]) -> [u8]? {
+  proved require words.size > 0 and words[0] != ' '
+  claim if result is some(name) { is_marker(text, words, name) }
+  claim every name: Name {
+    if is_marker(text, words, name) { result == name }
+  }
+
+  indent = text.skip(0, " ")
+  name = try text[indent..].strip_prefix(words)
+  if fits(name, indent) { name } else { none }
 }
 
 // A test's messages are indented further than its markers, so logging "--- PASS" can't pass it.
@@ -84,6 +117,14 @@ fn fits(name: [u8], indent: Int) -> Bool {
 // The duration is required. Otherwise a marker for TestCartTotal that a crash cut short could
 // finish TestCart.
 fn strip_duration(text: [u8]) -> [u8]? {
+  claim if result is some(name) {
+    name.size <= text.size and name == text[..name.size] and is_duration(text[name.size..])
+  }
+
+  claim every end in 0..=text.size {
+    if is_duration(text[end..]) { result == text[..end] }
+  }
+
   (name, seconds) = (try text.strip_suffix("s)")).cut_last('(')
   (whole, fraction) = (try seconds).cut('.')
   if is_digits(whole) and is_digits(try fraction) { name.strip_suffix(" ") } else { none }
