@@ -48,6 +48,11 @@ pub fn parent_name(name: [u8]) -> [u8]? {
     parent.size < name.size and name[..parent.size] == parent and name[parent.size] == '/'
   }
 
+  claim if result is some(parent) { is_parent_name(parent, name) }
+  claim every parent: Name {
+    if is_parent_name(parent, name) { result == parent }
+  }
+
   name[..try name.find_last('/')]
 }
 

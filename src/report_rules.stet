@@ -64,3 +64,8 @@ spec fn is_duration(text: [u8]) -> Bool {
 spec fn is_number(text: [u8]) -> Bool {
   text.size > 0 and every byte in text { '0' <= byte <= '9' }
 }
+
+// A is the parent of A/x, but not of A/x/y.
+pub spec fn is_parent_name(parent: [u8], name: [u8]) -> Bool {
+  name.starts_with(parent + "/") and every at in parent.size + 1..name.size { name[at] != '/' }
+}

@@ -10,6 +10,9 @@ type Tracker {
   crashes: List<Crash> = [],
 }
   claim every id in @open { id < @attempts.size }
+  claim every k, id in @open {
+    every earlier in 0..k { @open[earlier] < id }
+  }
   claim every id, attempt in @attempts { @open.has(id) == (attempt.ending is :open) }
   claim every attempt in @attempts {
     if attempt.parent is some(parent) {
@@ -18,6 +21,8 @@ type Tracker {
   }
 
 pub fn track(lines: [Line]) -> History {
+  claim every_attempt_has_a_marker(result.attempts, lines)
+  claim every_start_is_owned(result.owners, result.attempts, lines, lines.size)
   claim only_own_markers_finish(result.attempts, lines)
   claim no_marker_is_shared(result.attempts)
   claim no_result_is_lost(result.attempts, lines, lines.size)
@@ -27,6 +32,8 @@ pub fn track(lines: [Line]) -> History {
   var tracker = Tracker {}, owners = List<List<AttemptId>>()
   for at, line in lines {
     invariant every attempt in tracker.attempts { is_before(attempt, at) }
+    invariant every_attempt_has_a_marker(tracker.attempts, lines)
+    invariant every_start_is_owned(owners, tracker.attempts, lines, at)
     invariant only_own_markers_finish(tracker.attempts, lines)
     invariant no_marker_is_shared(tracker.attempts)
     invariant no_result_is_lost(tracker.attempts, lines, at)
@@ -35,6 +42,12 @@ pub fn track(lines: [Line]) -> History {
 
     spec before = tracker.attempts
     owners.push(tracker.follow(line, at))
+    prove every id in 0..before.size {
+      is_begun_by(tracker.attempts[id], lines[before[id].first_line], tracker.attempts)
+    } by {
+      beginning_stays(id, lines[before[id].first_line], before, tracker.attempts, at)
+    }
+
     prove every done in 0..=at {
       if lines[done].event is :message | :crash {
         names_all_writers(owners[done], tracker.attempts, lines[done].worker, done)
@@ -58,9 +71,18 @@ fn without_survivors(crash: Crash, attempts: [Attempt]) -> Crash {
 
 // Returns the line's possible owners.
 fn Tracker.follow(edit self, line: Line, at: Size) -> List<AttemptId> {
+  proved require every attempt in @attempts { is_before(attempt, at) }
   claim keeps_the_past(old @attempts, @attempts, at)
-  claim if line.event is :message | :crash
-      and every attempt in old @attempts { is_before(attempt, at) } {
+  claim @attempts.size <= old @attempts.size + 1
+  claim if @attempts.size > old @attempts.size {
+    is_begun_by(@attempts[old @attempts.size], line, @attempts)
+  }
+
+  claim if line.event is :run(_) | :retry(_) {
+    @attempts.size > old @attempts.size and result == [old @attempts.size]
+  }
+
+  claim if line.event is :message | :crash {
     names_all_writers(result, old @attempts, line.worker, at)
   }
 
@@ -105,16 +127,42 @@ fn waiting_parent(subtest: Attempt) -> AttemptId? {
 }
 
 fn Tracker.open_named(self, name: [u8], worker: Worker?) -> List<AttemptId> {
+  claim every id: AttemptId {
+    result.has(id)
+      == (id < @attempts.size
+        and @attempts[id].ending is :open
+        and @attempts[id].name == name
+        and not are_different(@attempts[id].worker, worker))
+  }
+
+  claim every k, id in result {
+    every earlier in 0..k { result[earlier] < id }
+  }
+
   @open.filter(id => @attempts[id].name == name and could_be_same(@attempts[id].worker, worker))
 }
 
+// Returns the attempt that a new subtest belongs to, if only one could have started it.
+fn Tracker.parent_for(self, name: Name, worker: Worker?) -> AttemptId? {
+  [parent] = @open_named(try report.parent_name(name), worker) else return none
+  parent
+}
+
 fn Tracker.start(edit self, name: Name, worker: Worker?, start: Start, at: Size) -> AttemptId {
+  proved require every attempt in @attempts { is_before(attempt, at) }
+  proved require start is :run | :retry
   claim keeps_the_past(old @attempts, @attempts, at) and finishes_nothing(old @attempts, @attempts)
+  claim result == old @attempts.size and @attempts.size == result + 1
+  claim every line: Line {
+    if line.worker == worker
+        and line.event == if start is :run { :run(name) } else { :retry(name) } {
+      is_begun_by(@attempts[result], line, @attempts)
+    }
+  }
 
   var attempt = Attempt { name, worker, start, first_line: at }
   if start is :retry { attempt.retry_line = at }
-  if report.parent_name(name) is some(parent_name)
-      and @open_named(parent_name, worker) is [parent] {
+  if @parent_for(name, worker) is some(parent) {
     attempt.parent = parent
     attempt.worker = worker else @attempts[parent].worker
     if start is :run and @attempts[parent].retry_line is some(retry_line) {
@@ -123,10 +171,15 @@ fn Tracker.start(edit self, name: Name, worker: Worker?, start: Start, at: Size)
     }
   }
 
+  prove has_right_parent(attempt, worker, @attempts)
   @end(@open_named(name, attempt.worker), :cut_off(:restart, at), at)
   id = @attempts.size
   @attempts.push(attempt)
   @open.push(id)
+  prove has_right_parent(@attempts[id], worker, @attempts) by {
+    parent_stays(@attempts[id], worker, old @attempts, @attempts, at)
+  }
+
   id
 }
 
@@ -139,6 +192,15 @@ fn Tracker.finish(
   at: Size,
 ) -> List<AttemptId> {
   claim keeps_the_past(old @attempts, @attempts, at)
+  claim @attempts.size <= old @attempts.size + 1
+  claim every line: Line {
+    if @attempts.size > old @attempts.size
+        and line.worker == worker
+        and line.event == :finish(name, finish) {
+      is_begun_by(@attempts[old @attempts.size], line, @attempts)
+    }
+  }
+
   claim result.last() is some(id)
     and id < @attempts.size
     and @attempts[id].ending == :finished(finish, at)
@@ -173,6 +235,7 @@ fn Tracker.finish(
 // Returns the marker's possible owners. The suspects stay open, since they may still be writing.
 fn Tracker.crash(edit self, worker: Worker?, at: Size) -> List<AttemptId> {
   claim keeps_the_past(old @attempts, @attempts, at) and finishes_nothing(old @attempts, @attempts)
+  claim @attempts.size == old @attempts.size
   claim are_open_writers(result, old @attempts, worker)
   claim adds_crash(old self, self, worker, at)
 

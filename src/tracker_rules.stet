@@ -1,6 +1,30 @@
 // What `track` guarantees. Where a rule takes `count`, it's about the first `count` lines.
 part of tracker
 
+// Each attempt began at a marker of its own, and they're listed in that order.
+spec fn every_attempt_has_a_marker(attempts: [Attempt], lines: [Line]) -> Bool {
+  (every attempt in attempts {
+    attempt.first_line < lines.size and is_begun_by(attempt, lines[attempt.first_line], attempts)
+  })
+    and every id, attempt in attempts {
+      every earlier in 0..id { attempts[earlier].first_line < attempt.first_line }
+    }
+}
+
+// A start marker's line belongs to the attempt that it begins, and to no other.
+spec fn every_start_is_owned(
+  owners: [List<AttemptId>],
+  attempts: [Attempt],
+  lines: [Line],
+  count: Int,
+) -> Bool {
+  owners.size == count and count <= lines.size and every at in 0..count {
+    if lines[at].event is :run(_) | :retry(_) {
+      owners[at] is [id] and id < attempts.size and attempts[id].first_line == at
+    }
+  }
+}
+
 // An attempt is only finished by a marker with its name and result, from no other worker and no
 // earlier than its start.
 spec fn only_own_markers_finish(attempts: [Attempt], lines: [Line]) -> Bool {
@@ -60,6 +84,52 @@ spec fn every_crash_is_reported(
 }
 
 spec fn are_different(a: Worker?, b: Worker?) -> Bool { a is some(x) and b is some(y) and x != y }
+
+// A subtest takes its parent's worker if it names none, and is within its parent's retry.
+spec fn is_begun_by(attempt: Attempt, line: Line, attempts: [Attempt]) -> Bool {
+  opaque
+  parent = if attempt.parent is some(id) { attempts.get(id) } else { none }
+  attempt.worker == (line.worker else parent?.worker) and match line.event {
+    :run(name) => attempt.name == name
+      and has_right_parent(attempt, line.worker, attempts)
+      and attempt.retry_line == parent?.retry_line
+      and if attempt.retry_line is none {
+        attempt.start is :run
+      } else {
+        attempt.start is :within_retry
+      }
+    :retry(name) => attempt.name == name
+      and has_right_parent(attempt, line.worker, attempts)
+      and attempt.retry_line == attempt.first_line
+      and attempt.start is :retry
+    :finish(_, _) => is_finished_by(attempt, line, attempt.first_line)
+      and attempt.parent is none
+      and attempt.retry_line is none
+      and attempt.start is :missing
+    :crash | :message => false
+  }
+}
+
+// Its parent is the one attempt that could have started it. If several could, it has none.
+spec fn has_right_parent(child: Attempt, worker: Worker?, attempts: [Attempt]) -> Bool {
+  if child.parent is some(parent) {
+    parent < attempts.size and every id, attempt in attempts {
+      could_start(attempt, child.name, worker, child.first_line) == (id == parent)
+    }
+  } else {
+    every id, attempt in attempts {
+      if could_start(attempt, child.name, worker, child.first_line) {
+        any other in 0..attempts.size {
+          other != id and could_start(attempts[other], child.name, worker, child.first_line)
+        }
+      }
+    }
+  }
+}
+
+spec fn could_start(parent: Attempt, name: Name, worker: Worker?, at: Int) -> Bool {
+  report.is_parent_name(parent.name, name) and was_open_on(parent, worker, at)
+}
 
 spec fn is_finished_by(attempt: Attempt, line: Line, at: Int) -> Bool {
   line.event is :finish(name, finish)

@@ -11,9 +11,7 @@ spec fn keeps_the_past(before: [Attempt], after: [Attempt], at: Int) -> Bool {
 }
 
 spec fn continues(before: Attempt, after: Attempt, at: Int) -> Bool {
-  after.name == before.name
-    and after.worker == before.worker
-    and after.first_line == before.first_line
+  after == Attempt { ..before, ending: after.ending, may_be_over: after.may_be_over }
     and if before.ending is :open {
       ends_here_if_at_all(after, at)
     } else {
@@ -61,6 +59,28 @@ spec fn are_open_writers(owners: [AttemptId], attempts: [Attempt], worker: Worke
         }
       }
     }
+}
+
+proof fn parent_stays(
+  child: Attempt,
+  worker: Worker?,
+  before: [Attempt],
+  after: [Attempt],
+  at: Int,
+) {
+  require keeps_the_past(before, after, at) and child.first_line <= at
+  require has_right_parent(child, worker, before)
+  claim has_right_parent(child, worker, after)
+}
+
+proof fn beginning_stays(id: Int, line: Line, before: [Attempt], after: [Attempt], at: Int) {
+  require keeps_the_past(before, after, at)
+    and 0 <= id < before.size
+    and before[id].first_line <= at
+  require is_begun_by(before[id], line, before)
+  claim is_begun_by(after[id], line, after)
+
+  if line.event is :run(_) | :retry(_) { parent_stays(before[id], line.worker, before, after, at) }
 }
 
 proof fn writers_stay_named(
