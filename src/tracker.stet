@@ -10,9 +10,7 @@ type Tracker {
   crashes: List<Crash> = [],
 }
   claim every id in @open { id < @attempts.size }
-  claim every k, id in @open {
-    every earlier in 0..k { @open[earlier] < id }
-  }
+  claim is_ascending(@open)
   claim every id, attempt in @attempts { @open.has(id) == (attempt.ending is :open) }
   claim every attempt in @attempts {
     if attempt.parent is some(parent) {
@@ -26,8 +24,12 @@ pub fn track(lines: [Line]) -> History {
   claim only_own_markers_finish(result.attempts, lines)
   claim no_marker_is_shared(result.attempts)
   claim no_result_is_lost(result.attempts, lines, lines.size)
+  claim every_result_is_owned(result.owners, result.attempts, lines, lines.size)
   claim every_writer_is_named(result.owners, result.attempts, lines, lines.size)
   claim every_crash_is_reported(result.crashes, result.attempts, lines, lines.size)
+
+  // No owner is named twice, so a line with two is really uncertain.
+  claim every ids in result.owners { is_ascending(ids) }
 
   var tracker = Tracker {}, owners = List<List<AttemptId>>()
   for at, line in lines {
@@ -37,6 +39,8 @@ pub fn track(lines: [Line]) -> History {
     invariant only_own_markers_finish(tracker.attempts, lines)
     invariant no_marker_is_shared(tracker.attempts)
     invariant no_result_is_lost(tracker.attempts, lines, at)
+    invariant every ids in owners { is_ascending(ids) }
+    invariant every_result_is_owned(owners, tracker.attempts, lines, at)
     invariant every_writer_is_named(owners, tracker.attempts, lines, at)
     invariant every_crash_is_reported(tracker.crashes, tracker.attempts, lines, at)
 
@@ -46,6 +50,14 @@ pub fn track(lines: [Line]) -> History {
       is_begun_by(tracker.attempts[id], lines[before[id].first_line], tracker.attempts)
     } by {
       beginning_stays(id, lines[before[id].first_line], before, tracker.attempts, at)
+    }
+
+    prove every done in 0..at {
+      if lines[done].event is :finish(_, _) {
+        names_all_finishers(owners[done], tracker.attempts, lines[done], done)
+      }
+    } by {
+      finishers_stay_named(owners[done], before, tracker.attempts, lines[done], done, at)
     }
 
     prove every done in 0..=at {
@@ -82,6 +94,8 @@ fn Tracker.follow(edit self, line: Line, at: Size) -> List<AttemptId> {
     @attempts.size > old @attempts.size and result == [old @attempts.size]
   }
 
+  claim is_ascending(result)
+  claim if line.event is :finish(_, _) { names_all_finishers(result, @attempts, line, at) }
   claim if line.event is :message | :crash {
     names_all_writers(result, old @attempts, line.worker, at)
   }
@@ -116,7 +130,7 @@ fn could_be_same(a: Worker?, b: Worker?) -> Bool { a is none or b is none or a =
 
 // Indentation is no evidence here, since a test can print any number of spaces.
 fn Tracker.possible_writers(self, worker: Worker?) -> List<AttemptId> {
-  claim are_open_writers(result, @attempts, worker)
+  claim are_open_writers(result, @attempts, worker) and is_ascending(result)
 
   waiting = Set.of(@open.filter_map(id => waiting_parent(@attempts[id])))
   @open.filter(id => could_be_same(@attempts[id].worker, worker) and not waiting.has(id))
@@ -135,9 +149,7 @@ fn Tracker.open_named(self, name: [u8], worker: Worker?) -> List<AttemptId> {
         and not are_different(@attempts[id].worker, worker))
   }
 
-  claim every k, id in result {
-    every earlier in 0..k { result[earlier] < id }
-  }
+  claim is_ascending(result)
 
   @open.filter(id => @attempts[id].name == name and could_be_same(@attempts[id].worker, worker))
 }
@@ -191,7 +203,15 @@ fn Tracker.finish(
   finish: Finish,
   at: Size,
 ) -> List<AttemptId> {
+  proved require every attempt in @attempts { is_before(attempt, at) }
   claim keeps_the_past(old @attempts, @attempts, at)
+  claim is_ascending(result)
+  claim every line: Line {
+    if line.worker == worker and line.event == :finish(name, finish) {
+      names_all_finishers(result, @attempts, line, at)
+    }
+  }
+
   claim @attempts.size <= old @attempts.size + 1
   claim every line: Line {
     if @attempts.size > old @attempts.size
@@ -236,7 +256,7 @@ fn Tracker.finish(
 fn Tracker.crash(edit self, worker: Worker?, at: Size) -> List<AttemptId> {
   claim keeps_the_past(old @attempts, @attempts, at) and finishes_nothing(old @attempts, @attempts)
   claim @attempts.size == old @attempts.size
-  claim are_open_writers(result, old @attempts, worker)
+  claim are_open_writers(result, old @attempts, worker) and is_ascending(result)
   claim adds_crash(old self, self, worker, at)
 
   owners = @possible_writers(worker)

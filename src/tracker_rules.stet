@@ -54,6 +54,17 @@ spec fn no_result_is_lost(attempts: [Attempt], lines: [Line], count: Int) -> Boo
   }
 }
 
+spec fn every_result_is_owned(
+  owners: [List<AttemptId>],
+  attempts: [Attempt],
+  lines: [Line],
+  count: Int,
+) -> Bool {
+  owners.size == count and count <= lines.size and every at in 0..count {
+    if lines[at].event is :finish(_, _) { names_all_finishers(owners[at], attempts, lines[at], at) }
+  }
+}
+
 spec fn every_writer_is_named(
   owners: [List<AttemptId>],
   attempts: [Attempt],
@@ -80,6 +91,12 @@ spec fn every_crash_is_reported(
         crashes[k].line == at and names_all_unfinished(crashes[k], attempts, lines[at].worker)
       }
     }
+  }
+}
+
+spec fn is_ascending(ids: [AttemptId]) -> Bool {
+  every k, id in ids {
+    every earlier in 0..k { ids[earlier] < id }
   }
 }
 
@@ -151,6 +168,23 @@ spec fn was_open_on(attempt: Attempt, worker: Worker?, at: Int) -> Bool {
     :open => true
     :finished(_, end) | :cut_off(_, end) => at <= end
   }
+}
+
+// A finishing marker's owners are the attempts that it fits, and any that it begins by being
+// unmatched. It finishes an attempt that it fits just when it fits no other.
+spec fn names_all_finishers(owners: [AttemptId], attempts: [Attempt], line: Line, at: Int) -> Bool {
+  opaque
+  (every id in owners { id < attempts.size }) and every id, attempt in attempts {
+    owners.has(id) == (fits(line, at, attempt) or attempt.first_line == at)
+      and if fits(line, at, attempt) {
+        is_finished_by(attempt, line, at)
+          == every other in 0..attempts.size { other == id or not fits(line, at, attempts[other]) }
+      }
+  }
+}
+
+spec fn fits(line: Line, at: Int, attempt: Attempt) -> Bool {
+  line.event is :finish(name, _) and attempt.name == name and was_open_on(attempt, line.worker, at)
 }
 
 // Every owner was open at that line. An open attempt is left out only while it waits for a subtest.

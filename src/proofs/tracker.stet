@@ -83,6 +83,19 @@ proof fn beginning_stays(id: Int, line: Line, before: [Attempt], after: [Attempt
   if line.event is :run(_) | :retry(_) { parent_stays(before[id], line.worker, before, after, at) }
 }
 
+proof fn finishers_stay_named(
+  owners: [AttemptId],
+  before: [Attempt],
+  after: [Attempt],
+  marker: Line,
+  line: Int,
+  at: Int,
+) {
+  require keeps_the_past(before, after, at) and line < at
+  require names_all_finishers(owners, before, marker, line)
+  claim names_all_finishers(owners, after, marker, line)
+}
+
 proof fn writers_stay_named(
   owners: [AttemptId],
   before: [Attempt],
