@@ -26,6 +26,7 @@ pub fn track(lines: [Line]) -> History {
   claim no_result_is_lost(result.attempts, lines, lines.size)
   claim every_result_is_owned(result.owners, result.attempts, lines, lines.size)
   claim every_writer_is_named(result.owners, result.attempts, lines, lines.size)
+  claim waiting_parents_are_left_out(result.owners, result.attempts, lines, lines.size)
   claim every_crash_is_reported(result.crashes, result.attempts, lines, lines.size)
 
   // No owner is named twice, so a line with two is really uncertain.
@@ -42,6 +43,8 @@ pub fn track(lines: [Line]) -> History {
     invariant every ids in owners { is_ascending(ids) }
     invariant every_result_is_owned(owners, tracker.attempts, lines, at)
     invariant every_writer_is_named(owners, tracker.attempts, lines, at)
+    invariant doubts_are_right(tracker.attempts, lines, at)
+    invariant waiting_parents_are_left_out(owners, tracker.attempts, lines, at)
     invariant every_crash_is_reported(tracker.crashes, tracker.attempts, lines, at)
 
     spec before = tracker.attempts
@@ -58,6 +61,19 @@ pub fn track(lines: [Line]) -> History {
       }
     } by {
       finishers_stay_named(owners[done], before, tracker.attempts, lines[done], done, at)
+    }
+
+    proof doubts_stay_right(before, tracker.attempts, lines, at)
+    prove if line.event is :message | :crash {
+      leaves_out_the_waiting(owners[at], before, lines, at)
+    }
+
+    prove every done in 0..=at {
+      if lines[done].event is :message | :crash {
+        leaves_out_the_waiting(owners[done], tracker.attempts, lines, done)
+      }
+    } by {
+      waiting_stay_out(owners[done], before, tracker.attempts, lines, done, at)
     }
 
     prove every done in 0..=at {
@@ -94,10 +110,12 @@ fn Tracker.follow(edit self, line: Line, at: Size) -> List<AttemptId> {
     @attempts.size > old @attempts.size and result == [old @attempts.size]
   }
 
+  claim notes_doubts(old @attempts, @attempts, line)
   claim is_ascending(result)
   claim if line.event is :finish(_, _) { names_all_finishers(result, @attempts, line, at) }
   claim if line.event is :message | :crash {
     names_all_writers(result, old @attempts, line.worker, at)
+      and are_open_writers(result, old @attempts, line.worker)
   }
 
   claim if line.event is :crash {
@@ -169,6 +187,7 @@ fn Tracker.start(edit self, name: Name, worker: Worker?, start: Start, at: Size)
     if line.worker == worker
         and line.event == if start is :run { :run(name) } else { :retry(name) } {
       is_begun_by(@attempts[result], line, @attempts)
+        and notes_doubts(old @attempts, @attempts, line)
     }
   }
 
@@ -209,6 +228,7 @@ fn Tracker.finish(
   claim every line: Line {
     if line.worker == worker and line.event == :finish(name, finish) {
       names_all_finishers(result, @attempts, line, at)
+        and notes_doubts(old @attempts, @attempts, line)
     }
   }
 
@@ -239,7 +259,22 @@ fn Tracker.finish(
   // The marker fits no open attempt, or several. Guessing could pass a test that never finished,
   // and ignoring it could hide a failure, so it's recorded as an attempt of its own. Any of the
   // candidates may be over now, in which case its parent can write again.
-  for id in candidates { @attempts[id].may_be_over = true }
+  for done, id in candidates {
+    invariant @attempts.size == old @attempts.size and every k, attempt in @attempts {
+      attempt == Attempt {
+        ..(old @attempts)[k],
+        may_be_over: (old @attempts)[k].may_be_over or candidates[..done].has(k),
+      }
+    }
+
+    @attempts[id].may_be_over = true
+  }
+
+  prove if candidates.size > 1 {
+    candidates[0] != candidates[1]
+      and candidates.has(candidates[0])
+      and candidates.has(candidates[1])
+  }
 
   @attempts.push(Attempt {
     name,
@@ -256,6 +291,7 @@ fn Tracker.finish(
 fn Tracker.crash(edit self, worker: Worker?, at: Size) -> List<AttemptId> {
   claim keeps_the_past(old @attempts, @attempts, at) and finishes_nothing(old @attempts, @attempts)
   claim @attempts.size == old @attempts.size
+  claim every id, attempt in @attempts { attempt.may_be_over == (old @attempts)[id].may_be_over }
   claim are_open_writers(result, old @attempts, worker) and is_ascending(result)
   claim adds_crash(old self, self, worker, at)
 

@@ -78,6 +78,19 @@ spec fn every_writer_is_named(
   }
 }
 
+spec fn waiting_parents_are_left_out(
+  owners: [List<AttemptId>],
+  attempts: [Attempt],
+  lines: [Line],
+  count: Int,
+) -> Bool {
+  owners.size == count and count <= lines.size and every at in 0..count {
+    if lines[at].event is :message | :crash {
+      leaves_out_the_waiting(owners[at], attempts, lines, at)
+    }
+  }
+}
+
 // Each crash comes with every attempt that it could have left unfinished.
 spec fn every_crash_is_reported(
   crashes: [Crash],
@@ -184,7 +197,13 @@ spec fn names_all_finishers(owners: [AttemptId], attempts: [Attempt], line: Line
 }
 
 spec fn fits(line: Line, at: Int, attempt: Attempt) -> Bool {
-  line.event is :finish(name, _) and attempt.name == name and was_open_on(attempt, line.worker, at)
+  could_finish(line, attempt) and was_open_on(attempt, line.worker, at)
+}
+
+spec fn could_finish(line: Line, attempt: Attempt) -> Bool {
+  line.event is :finish(name, _)
+    and attempt.name == name
+    and not are_different(attempt.worker, line.worker)
 }
 
 // Every owner was open at that line. An open attempt is left out only while it waits for a subtest.
@@ -202,6 +221,32 @@ spec fn names_all_writers(
         }
       }
     }
+}
+
+// An attempt that's open on the line's worker is left out just when one of its subtests is surely
+// still running.
+spec fn leaves_out_the_waiting(
+  owners: [AttemptId],
+  attempts: [Attempt],
+  lines: [Line],
+  at: Int,
+) -> Bool {
+  opaque
+  0 <= at < lines.size and every id, attempt in attempts {
+    if was_open_on(attempt, lines[at].worker, at) {
+      owners.has(id) == not any child in attempts {
+        child.parent == id
+          and was_open_on(child, none, at)
+          and not may_have_finished(child, lines, at)
+      }
+    }
+  }
+}
+
+spec fn may_have_finished(attempt: Attempt, lines: [Line], at: Int) -> Bool {
+  any earlier, line in lines {
+    attempt.first_line < earlier < at and could_finish(line, attempt)
+  }
 }
 
 spec fn names_all_unfinished(crash: Crash, attempts: [Attempt], worker: Worker?) -> Bool {

@@ -59,6 +59,48 @@ spec fn are_open_writers(owners: [AttemptId], attempts: [Attempt], worker: Worke
         }
       }
     }
+    and every id, attempt in attempts {
+      if attempt.ending is :open and not are_different(attempt.worker, worker) {
+        owners.has(id) == not any child in attempts {
+          child.parent == id and child.ending is :open and not child.may_be_over
+        }
+      }
+    }
+}
+
+spec fn doubts_are_right(attempts: [Attempt], lines: [Line], at: Int) -> Bool {
+  every attempt in attempts {
+    if attempt.ending is :open { attempt.may_be_over == may_have_finished(attempt, lines, at) }
+  }
+}
+
+spec fn notes_doubts(before: [Attempt], after: [Attempt], line: Line) -> Bool {
+  every id, attempt in after {
+    if attempt.ending is :open {
+      attempt.may_be_over
+        == (id < before.size and (before[id].may_be_over or could_finish(line, attempt)))
+    }
+  }
+}
+
+proof fn doubts_stay_right(before: [Attempt], after: [Attempt], lines: [Line], at: Int) {
+  require 0 <= at < lines.size and every attempt in before { is_before(attempt, at) }
+  require keeps_the_past(before, after, at) and notes_doubts(before, after, lines[at])
+  require doubts_are_right(before, lines, at)
+  claim doubts_are_right(after, lines, at + 1)
+}
+
+proof fn waiting_stay_out(
+  owners: [AttemptId],
+  before: [Attempt],
+  after: [Attempt],
+  lines: [Line],
+  line: Int,
+  at: Int,
+) {
+  require keeps_the_past(before, after, at) and line <= at
+  require leaves_out_the_waiting(owners, before, lines, line)
+  claim leaves_out_the_waiting(owners, after, lines, line)
 }
 
 proof fn parent_stays(
