@@ -28,6 +28,7 @@ pub fn track(lines: [Line]) -> History {
   claim every_writer_is_named(result.owners, result.attempts, lines, lines.size)
   claim waiting_parents_are_left_out(result.owners, result.attempts, lines, lines.size)
   claim every_crash_is_reported(result.crashes, result.attempts, lines, lines.size)
+  claim only_the_unfinished_are_listed(result.crashes, result.attempts, lines)
 
   // No owner is named twice, so a line with two is really uncertain.
   claim every ids in result.owners { is_ascending(ids) }
@@ -46,6 +47,8 @@ pub fn track(lines: [Line]) -> History {
     invariant doubts_are_right(tracker.attempts, lines, at)
     invariant waiting_parents_are_left_out(owners, tracker.attempts, lines, at)
     invariant every_crash_is_reported(tracker.crashes, tracker.attempts, lines, at)
+    invariant are_crash_lines(tracker.crashes, lines, at)
+    invariant every crash in tracker.crashes { names_only_the_open(crash, tracker.attempts) }
 
     spec before = tracker.attempts
     owners.push(tracker.follow(line, at))
@@ -289,6 +292,7 @@ fn Tracker.finish(
 
 // Returns the marker's possible owners. The suspects stay open, since they may still be writing.
 fn Tracker.crash(edit self, worker: Worker?, at: Size) -> List<AttemptId> {
+  proved require every attempt in @attempts { is_before(attempt, at) }
   claim keeps_the_past(old @attempts, @attempts, at) and finishes_nothing(old @attempts, @attempts)
   claim @attempts.size == old @attempts.size
   claim every id, attempt in @attempts { attempt.may_be_over == (old @attempts)[id].may_be_over }

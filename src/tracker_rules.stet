@@ -107,6 +107,27 @@ spec fn every_crash_is_reported(
   }
 }
 
+// Each crash that's listed is a line of the report, is listed once, and blames no bystander.
+spec fn only_the_unfinished_are_listed(
+  crashes: [Crash],
+  attempts: [Attempt],
+  lines: [Line],
+) -> Bool {
+  are_crash_lines(crashes, lines, lines.size) and every crash in crashes {
+    names_only_the_open(crash, attempts)
+      and every id in crash.victims + crash.suspects { attempts[id].ending is not :finished(_, _) }
+  }
+}
+
+spec fn are_crash_lines(crashes: [Crash], lines: [Line], count: Int) -> Bool {
+  count <= lines.size and every k, crash in crashes {
+    crash.line < count
+      and lines[crash.line].event is :crash
+      and lines[crash.line].worker == crash.worker
+      and every earlier in 0..k { crashes[earlier].line < crash.line }
+  }
+}
+
 spec fn is_ascending(ids: [AttemptId]) -> Bool {
   every k, id in ids {
     every earlier in 0..k { ids[earlier] < id }
@@ -255,4 +276,24 @@ spec fn names_all_unfinished(crash: Crash, attempts: [Attempt], worker: Worker?)
       crash.victims.has(id) or crash.suspects.has(id)
     }
   }
+}
+
+// Victims and suspects were open, and on no other worker. A victim was surely on the one that
+// crashed, and ended there. It's only unknown of a suspect.
+spec fn names_only_the_open(crash: Crash, attempts: [Attempt]) -> Bool {
+  is_ascending(crash.victims)
+    and is_ascending(crash.suspects)
+    and (every id in crash.victims + crash.suspects {
+      id < attempts.size and was_open_on(attempts[id], crash.worker, crash.line)
+    })
+    and (every id in crash.victims {
+      is_surely_on(attempts[id], crash.worker)
+        and attempts[id].ending == :cut_off(:crash, crash.line)
+    })
+    and every id in crash.suspects { not is_surely_on(attempts[id], crash.worker) }
+}
+
+// A crash that names no worker is the whole runner's.
+spec fn is_surely_on(attempt: Attempt, crashed: Worker?) -> Bool {
+  crashed is none or attempt.worker == crashed
 }

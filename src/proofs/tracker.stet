@@ -156,6 +156,8 @@ spec fn adds_crash(before: Tracker, after: Tracker, worker: Worker?, at: Int) ->
   after.crashes.last() is some(crash)
     and after.crashes == before.crashes + [crash]
     and crash.line == at
+    and crash.worker == worker
+    and names_only_the_open(crash, after.attempts)
     and every id, attempt in before.attempts {
       if attempt.ending is :open and not are_different(attempt.worker, worker) {
         crash.victims.has(id) or crash.suspects.has(id)
