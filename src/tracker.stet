@@ -1,7 +1,7 @@
 // Follows which tests are open, to work out who could have written each line.
 part tracker_rules, proofs/tracker
 
-import ./history { Attempt, AttemptId, Crash, Ending, History, Start }
+import ./history { Attempt, AttemptId, Cause, Crash, Ending, History, Start }
 import ./report { Finish, Line, Name, Worker }
 
 type Tracker {
@@ -12,9 +12,11 @@ type Tracker {
   claim every id in @open { id < @attempts.size }
   claim is_ascending(@open)
   claim every id, attempt in @attempts { @open.has(id) == (attempt.ending is :open) }
-  claim every attempt in @attempts {
+  claim every id, attempt in @attempts {
     if attempt.parent is some(parent) {
-      parent < @attempts.size and is_subtest_of(attempt, @attempts[parent])
+      parent < id
+        and is_subtest_of(attempt, @attempts[parent])
+        and if attempt.ending is :open { @attempts[parent].ending is :open }
     }
   }
 
@@ -22,6 +24,8 @@ pub fn track(lines: [Line]) -> History {
   claim every_attempt_has_a_marker(result.attempts, lines)
   claim every_start_is_owned(result.owners, result.attempts, lines, lines.size)
   claim only_own_markers_finish(result.attempts, lines)
+  claim every_cut_off_has_a_cause(result.attempts, lines)
+  claim no_attempt_lingers(result.attempts)
   claim no_marker_is_shared(result.attempts)
   claim no_result_is_lost(result.attempts, lines, lines.size)
   claim every_result_is_owned(result.owners, result.attempts, lines, lines.size)
@@ -39,6 +43,8 @@ pub fn track(lines: [Line]) -> History {
     invariant every_attempt_has_a_marker(tracker.attempts, lines)
     invariant every_start_is_owned(owners, tracker.attempts, lines, at)
     invariant only_own_markers_finish(tracker.attempts, lines)
+    invariant every_cut_off_has_a_cause(tracker.attempts, lines)
+    invariant no_attempt_lingers(tracker.attempts)
     invariant no_marker_is_shared(tracker.attempts)
     invariant no_result_is_lost(tracker.attempts, lines, at)
     invariant every ids in owners { is_ascending(ids) }
@@ -66,6 +72,8 @@ pub fn track(lines: [Line]) -> History {
       finishers_stay_named(owners[done], before, tracker.attempts, lines[done], done, at)
     }
 
+    proof causes_stay(before, tracker.attempts, lines, at)
+    proof nothing_starts_to_linger(before, tracker.attempts, line, at)
     proof doubts_stay_right(before, tracker.attempts, lines, at)
     prove if line.event is :message | :crash {
       leaves_out_the_waiting(owners[at], before, lines, at)
@@ -114,6 +122,7 @@ fn Tracker.follow(edit self, line: Line, at: Size) -> List<AttemptId> {
   }
 
   claim notes_doubts(old @attempts, @attempts, line)
+  claim cuts_off_rightly(old @attempts, @attempts, line, at)
   claim is_ascending(result)
   claim if line.event is :finish(_, _) { names_all_finishers(result, @attempts, line, at) }
   claim if line.event is :message | :crash {
@@ -191,6 +200,7 @@ fn Tracker.start(edit self, name: Name, worker: Worker?, start: Start, at: Size)
         and line.event == if start is :run { :run(name) } else { :retry(name) } {
       is_begun_by(@attempts[result], line, @attempts)
         and notes_doubts(old @attempts, @attempts, line)
+        and cuts_off_rightly(old @attempts, @attempts, line, at)
     }
   }
 
@@ -207,6 +217,7 @@ fn Tracker.start(edit self, name: Name, worker: Worker?, start: Start, at: Size)
 
   prove has_right_parent(attempt, worker, @attempts)
   @end(@open_named(name, attempt.worker), :cut_off(:restart, at), at)
+  prove if attempt.parent is some(parent) { @attempts[parent].ending is :open }
   id = @attempts.size
   @attempts.push(attempt)
   @open.push(id)
@@ -232,6 +243,7 @@ fn Tracker.finish(
     if line.worker == worker and line.event == :finish(name, finish) {
       names_all_finishers(result, @attempts, line, at)
         and notes_doubts(old @attempts, @attempts, line)
+        and cuts_off_rightly(old @attempts, @attempts, line, at)
     }
   }
 
@@ -298,6 +310,11 @@ fn Tracker.crash(edit self, worker: Worker?, at: Size) -> List<AttemptId> {
   claim every id, attempt in @attempts { attempt.may_be_over == (old @attempts)[id].may_be_over }
   claim are_open_writers(result, old @attempts, worker) and is_ascending(result)
   claim adds_crash(old self, self, worker, at)
+  claim every line: Line {
+    if line.worker == worker and line.event is :crash {
+      cuts_off_rightly(old @attempts, @attempts, line, at)
+    }
+  }
 
   owners = @possible_writers(worker)
   victims = @open.filter(id => worker is none or @attempts[id].worker == worker)
@@ -310,12 +327,24 @@ fn Tracker.crash(edit self, worker: Worker?, at: Size) -> List<AttemptId> {
 // Ends these attempts, and cuts off their subtests.
 fn Tracker.end(edit self, ids: [AttemptId], ending: Ending, at: Size) {
   proved require every id in ids { @open.has(id) }
+  proved require ending is not :open
   claim @attempts.size == old @attempts.size and @crashes == old @crashes
   claim every id, attempt in @attempts {
     is_ended_if(ids.has(id), (old @attempts)[id], attempt, ending, at)
   }
 
+  claim ends_nothing_above(ids, old @attempts, @attempts)
+  claim every id in 0..@attempts.size {
+    if not ids.has(id) { ends_with_its_parent(id, old @attempts, @attempts) }
+  }
+
   for done, id in @open {
+    invariant ends_nothing_above(ids, old @attempts, @attempts)
+    invariant every k in @open[..done] {
+      if not ids.has(k) { ends_with_its_parent(k, old @attempts, @attempts) }
+    }
+
+    invariant every k in @open[done..] { @attempts[k].ending is :open }
     invariant every k, attempt in @attempts {
       is_ended_if(ids.has(k) and @open[..done].has(k), (old @attempts)[k], attempt, ending, at)
     }

@@ -35,6 +35,31 @@ spec fn only_own_markers_finish(attempts: [Attempt], lines: [Line]) -> Bool {
   }
 }
 
+// An attempt is only cut off by what its ending says. Otherwise the rules about open attempts could
+// be met by dropping some.
+spec fn every_cut_off_has_a_cause(attempts: [Attempt], lines: [Line]) -> Bool {
+  every attempt in attempts {
+    if attempt.ending is :cut_off(cause, at) {
+      attempt.first_line < at < lines.size and is_caused_by(cause, attempt, lines[at], attempts, at)
+    }
+  }
+}
+
+// An attempt doesn't outlast its parent, or the next start of its test on what could be its worker.
+spec fn no_attempt_lingers(attempts: [Attempt]) -> Bool {
+  opaque
+  (every attempt in attempts {
+    if attempt.parent is some(id) and attempts.get(id)?.ending.line() is some(end) {
+      is_over_by(attempt, end)
+    }
+  })
+    and every id, later in attempts {
+      every earlier in 0..id {
+        if restarts(later, attempts[earlier]) { is_over_by(attempts[earlier], later.first_line) }
+      }
+    }
+}
+
 spec fn no_marker_is_shared(attempts: [Attempt]) -> Bool {
   every a, first in attempts {
     every b, second in attempts {
@@ -187,6 +212,33 @@ spec fn is_finished_by(attempt: Attempt, line: Line, at: Int) -> Bool {
     and attempt.ending is :finished(recorded, recorded_at)
     and (recorded == finish and recorded_at == at and attempt.name == name)
     and not are_different(attempt.worker, line.worker)
+}
+
+spec fn is_caused_by(
+  cause: Cause,
+  attempt: Attempt,
+  line: Line,
+  attempts: [Attempt],
+  at: Int,
+) -> Bool {
+  match cause {
+    :crash => line.event is :crash and is_surely_on(attempt, line.worker)
+    :restart => any later in attempts { later.first_line == at and restarts(later, attempt) }
+    :parent_ended => attempt.parent is some(id)
+      and id < attempts.size
+      and attempts[id].ending.line() is some(end)
+      and end == at
+  }
+}
+
+spec fn restarts(later: Attempt, attempt: Attempt) -> Bool {
+  later.start is not :missing
+    and later.name == attempt.name
+    and not are_different(later.worker, attempt.worker)
+}
+
+spec fn is_over_by(attempt: Attempt, at: Int) -> Bool {
+  attempt.ending.line() is some(end) and end <= at
 }
 
 spec fn is_subtest_of(child: Attempt, parent: Attempt) -> Bool {

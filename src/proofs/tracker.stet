@@ -181,3 +181,60 @@ spec fn is_ended_if(
         or (before.ending is :open and after.ending == :cut_off(:parent_ended, at))
     }
 }
+
+spec fn ends_with_its_parent(id: Int, before: [Attempt], after: [Attempt]) -> Bool {
+  if before[id].ending is :open {
+    (after[id].ending is not :open)
+      == (after[id].parent is some(parent) and after.get(parent)?.ending is not some(:open))
+  }
+}
+
+// A parent has a shorter name than its subtest, so this shows that restarting one leaves it open.
+spec fn ends_nothing_above(ids: [AttemptId], before: [Attempt], after: [Attempt]) -> Bool {
+  before.size == after.size and every k, attempt in before {
+    if attempt.ending is :open and after[k].ending is not :open {
+      any id in ids {
+        id < before.size and before[id].name.size <= attempt.name.size
+      }
+    }
+  }
+}
+
+// What this line cuts off has a cause, and a start leaves no earlier attempt at its test open.
+spec fn cuts_off_rightly(before: [Attempt], after: [Attempt], line: Line, at: Int) -> Bool {
+  (every id, attempt in after {
+    if attempt.ending is :cut_off(cause, end) and end == at {
+      id < before.size and is_caused_by(cause, attempt, line, after, at)
+    }
+  })
+    and every id in before.size..after.size {
+      every earlier in 0..id {
+        if restarts(after[id], after[earlier]) { after[earlier].ending is not :open }
+      }
+    }
+}
+
+proof fn causes_stay(before: [Attempt], after: [Attempt], lines: [Line], at: Int) {
+  require 0 <= at < lines.size and every attempt in before { is_before(attempt, at) }
+  require keeps_the_past(before, after, at) and cuts_off_rightly(before, after, lines[at], at)
+  require every_cut_off_has_a_cause(before, lines)
+  claim every_cut_off_has_a_cause(after, lines)
+}
+
+proof fn nothing_starts_to_linger(before: [Attempt], after: [Attempt], line: Line, at: Int) {
+  require every attempt in before { is_before(attempt, at) }
+  require keeps_the_past(before, after, at) and cuts_off_rightly(before, after, line, at)
+  require every id, attempt in after {
+    if attempt.parent is some(parent) {
+      parent < id and if attempt.ending is :open { after[parent].ending is :open }
+    }
+  }
+
+  require after.size <= before.size + 1
+    and if after.size > before.size and after[before.size].parent is some(parent) {
+      before[parent].ending is :open
+    }
+
+  require no_attempt_lingers(before)
+  claim no_attempt_lingers(after)
+}
