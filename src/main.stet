@@ -1,12 +1,10 @@
 import cli
 import io
+import ./analysis { Analysis }
 import ./comparison
 import ./json_output
 import ./old_reader { OldReader }
-import ./report
 import ./text_output
-import ./tracker
-import ./verdicts
 
 // Splits a test report into a transcript for each test, even if the tests ran in parallel.
 data Options {
@@ -18,16 +16,21 @@ data Options {
 Options is cli.Cli { report as "REPORT" }
 
 fn run(options: Options) -> u8 {
+  claim io.Reader.read_all.calls.size <= 1
+  claim if succeeds and not options.compare {
+    any io.Reader.read_all(_, _) returned input {
+      result == analysis.analyze(input).status.exit_code
+    }
+  }
+
   input = io.reader_or_stdin(options.report?.path()).read_all()
-  lines = report.parse(input)
-  history = tracker.track(lines)
+  Analysis { lines, history, tests, status } = analysis.analyze(input)
   if options.compare {
     differences = comparison.differences(OldReader.read(input), history)
     io.with_stdout(add => add(comparison.describe(differences)))
     return if differences.is_empty() { 0 } else { 1 }
   }
 
-  tests = verdicts.judge(history.attempts)
   io.with_stdout(add => if options.json {
     add(json_output.encode(lines, history, tests))
     add("\n")
@@ -35,10 +38,14 @@ fn run(options: Options) -> u8 {
     text_output.write(lines, history, tests, add)
   })
 
-  verdicts.status(tests, not history.crashes.is_empty()).exit_code
+  status.exit_code
 }
 
 fn main() -> u8 {
+  // The exit code is the report's, or 2 if it couldn't be read or printed.
+  claim every run(_) returned code { result == code }
+  claim if run failed _ { result == 2 }
+
   options = cli.read<Options>("untangle") catch e { return cli.report(e) }
   run(options) catch e { io.report(2, "untangle: {e}") }
 }

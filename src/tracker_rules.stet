@@ -2,7 +2,7 @@
 part of tracker
 
 // Each attempt began at a marker of its own, and they're listed in that order.
-spec fn every_attempt_has_a_marker(attempts: [Attempt], lines: [Line]) -> Bool {
+pub spec fn every_attempt_has_a_marker(attempts: [Attempt], lines: [Line]) -> Bool {
   (every attempt in attempts {
     attempt.first_line < lines.size and is_begun_by(attempt, lines[attempt.first_line], attempts)
   })
@@ -12,7 +12,7 @@ spec fn every_attempt_has_a_marker(attempts: [Attempt], lines: [Line]) -> Bool {
 }
 
 // A start marker's line belongs to the attempt that it begins, and to no other.
-spec fn every_start_is_owned(
+pub spec fn every_start_is_owned(
   owners: [List<AttemptId>],
   attempts: [Attempt],
   lines: [Line],
@@ -27,7 +27,7 @@ spec fn every_start_is_owned(
 
 // An attempt is only finished by a marker with its name and result, from no other worker and no
 // earlier than its start.
-spec fn only_own_markers_finish(attempts: [Attempt], lines: [Line]) -> Bool {
+pub spec fn only_own_markers_finish(attempts: [Attempt], lines: [Line]) -> Bool {
   every attempt in attempts {
     if attempt.ending is :finished(_, at) {
       attempt.first_line <= at < lines.size and is_finished_by(attempt, lines[at], at)
@@ -60,7 +60,7 @@ spec fn no_attempt_lingers(attempts: [Attempt]) -> Bool {
     }
 }
 
-spec fn no_marker_is_shared(attempts: [Attempt]) -> Bool {
+pub spec fn no_marker_is_shared(attempts: [Attempt]) -> Bool {
   every a, first in attempts {
     every b, second in attempts {
       if first.ending is :finished(_, at) and second.ending is :finished(_, also_at) {
@@ -71,7 +71,7 @@ spec fn no_marker_is_shared(attempts: [Attempt]) -> Bool {
 }
 
 // Every finishing marker stays on record, whatever comes after it.
-spec fn no_result_is_lost(attempts: [Attempt], lines: [Line], count: Int) -> Bool {
+pub spec fn no_result_is_lost(attempts: [Attempt], lines: [Line], count: Int) -> Bool {
   count <= lines.size and every at in 0..count {
     if lines[at].event is :finish(_, _) {
       any id in 0..attempts.size { is_finished_by(attempts[id], lines[at], at) }
@@ -159,7 +159,9 @@ spec fn is_ascending(ids: [AttemptId]) -> Bool {
   }
 }
 
-spec fn are_different(a: Worker?, b: Worker?) -> Bool { a is some(x) and b is some(y) and x != y }
+pub spec fn are_different(a: Worker?, b: Worker?) -> Bool {
+  a is some(x) and b is some(y) and x != y
+}
 
 // A subtest takes its parent's worker if it names none, and is within its parent's retry.
 spec fn is_begun_by(attempt: Attempt, line: Line, attempts: [Attempt]) -> Bool {

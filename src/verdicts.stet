@@ -19,7 +19,7 @@ spec fn went_wrong(attempt: Attempt) -> Bool {
 }
 
 // A retry passed, and its marker came no earlier than the end of the attempt that went wrong.
-spec fn makes_up_for(retry: Attempt, wrong: Attempt) -> Bool {
+pub spec fn makes_up_for(retry: Attempt, wrong: Attempt) -> Bool {
   has_passed(retry) and retry.retry_line is some(retried_at) and match wrong.ending {
     :open => false
     :finished(_, end) | :cut_off(_, end) => end <= retried_at
@@ -36,7 +36,7 @@ spec fn is_last_to_count(k: Int, ids: [AttemptId], attempts: [Attempt]) -> Bool 
 }
 
 // A retry marker shows that something went wrong, even if the report has lost that attempt.
-spec fn shows_trouble(attempt: Attempt) -> Bool {
+pub spec fn shows_trouble(attempt: Attempt) -> Bool {
   went_wrong(attempt) or (has_passed(attempt) and attempt.start is :retry)
 }
 
@@ -57,20 +57,25 @@ spec fn is_fair(verdict: Verdict, ids: [AttemptId], attempts: [Attempt]) -> Bool
   }
 }
 
+// No attempt is left out, and a test has exactly the attempts with its name, and their verdict.
+pub spec fn are_judged(tests: [Test], attempts: [Attempt]) -> Bool {
+  (every attempt in attempts {
+    any each in tests { each.name == attempt.name }
+  })
+    and every each in tests {
+      (every id: AttemptId {
+        each.attempts.has(id) == (id < attempts.size and attempts[id].name == each.name)
+      }) and is_fair(each.verdict, each.attempts, attempts)
+    }
+}
+
 // Returns the tests in the order they first began.
 pub fn judge(attempts: [Attempt]) -> List<Test> {
-  // No attempt is left out, and a test has exactly the attempts with its name.
-  claim every attempt in attempts {
-    any each in result { each.name == attempt.name }
-  }
+  claim are_judged(result, attempts)
 
-  claim every each in result {
-    every id: AttemptId {
-      each.attempts.has(id) == (id < attempts.size and attempts[id].name == each.name)
-    }
-  }
-
-  claim every each in result { is_fair(each.verdict, each.attempts, attempts) }
+  // No test is made up, or listed twice.
+  claim every each in result { each.attempts.size > 0 }
+  claim result.all_distinct(each => each.name)
 
   ids = List.filled_by(attempts.size, id => AttemptId(id))
   ids

@@ -1,0 +1,121 @@
+// Goes from a report's bytes to its verdicts and its exit code. The claims here join those of the
+// parser, the tracker and the verdicts, and speak of the report's own lines.
+part proofs/analysis
+
+import ./history { Attempt, History }
+import ./report { Finish, Line, Name }
+import ./tracker
+import ./verdicts { Status, Test }
+
+pub data Analysis { lines: List<Line>, history: History, tests: List<Test>, status: Status }
+
+pub fn analyze(input: [u8]) -> Analysis {
+  claim result.lines == report.parse(input)
+  claim result.history == tracker.track(result.lines)
+  claim result.tests == verdicts.judge(result.history.attempts)
+
+  // A test only passes if the report has a PASS marker with its name.
+  claim every each in result.tests {
+    if each.verdict is :passed | :passed_on_retry {
+      any line in result.lines { finishes(line, each.name, :passed) }
+    }
+  }
+
+  claim every at in 0..result.lines.size { keeps_any_failure(result, at) }
+
+  // A run that exits with 0 has no FAIL marker, no crash, and no test that never finished.
+  claim if result.status.exit_code == 0 {
+    (every line in result.lines { line.event is not :finish(_, :failed) | :crash })
+      and every_start_has_its_own_finish(result.lines, result.history)
+  }
+
+  // One that exits with 3 has no crash, and each FAIL marker is followed by a retry that passed.
+  claim if result.status.exit_code == 3 {
+    every at, line in result.lines {
+      line.event is not :crash
+        and if line.event is :finish(name, :failed) {
+          passes_on_retry_after(at, name, result.lines)
+        }
+    }
+  }
+
+  claim if is_clean_run(result.lines, result.history.attempts) { result.status.exit_code == 0 }
+
+  lines = report.parse(input)
+  history = tracker.track(lines)
+  tests = verdicts.judge(history.attempts)
+  status = verdicts.status(tests, not history.crashes.is_empty())
+  prove if status.exit_code == 0 { every_start_has_its_own_finish(lines, history) } by {
+    starts_are_paired(lines, history)
+  }
+
+  prove if is_clean_run(lines, history.attempts) { status.exit_code == 0 } by {
+    no_trouble_without_a_marker(lines, history.attempts)
+    prove history.crashes.is_empty() and not history.attempts.is_empty()
+  }
+
+  analysis = Analysis { lines, history, tests, status }
+  prove every at in 0..analysis.lines.size { keeps_any_failure(analysis, at) } by {
+    failure_is_kept(analysis, at)
+  }
+
+  analysis
+}
+
+spec fn finishes(line: Line, name: Name, finish: Finish) -> Bool {
+  line.event == :finish(name, finish)
+}
+
+// A FAIL marker is listed under its test, which can do no better than pass on a later retry.
+spec fn keeps_any_failure(analysis: Analysis, at: Int) -> Bool {
+  if analysis.lines[at].event is :finish(name, :failed) {
+    any each in analysis.tests {
+      each.name == name
+        and (any id in each.attempts {
+          analysis.history.attempts.get(id)?.ending is some(:finished(:failed, end)) and end == at
+        })
+        and each.verdict is not :passed | :skipped
+        and if each.verdict is :passed_on_retry { passes_on_retry_after(at, name, analysis.lines) }
+    }
+  }
+}
+
+// After line `at` the test or a test above it is retried, and after that it passes.
+spec fn passes_on_retry_after(at: Int, name: Name, lines: [Line]) -> Bool {
+  any retried, line in lines {
+    at < retried
+      and retries(line, name)
+      and any end in retried + 1..lines.size { finishes(lines[end], name, :passed) }
+  }
+}
+
+spec fn retries(line: Line, name: Name) -> Bool {
+  line.event is :retry(retried) and (name == retried or name.starts_with(retried + "/"))
+}
+
+// Each start marker is paired with a later finishing marker for that test, and no two share one.
+spec fn every_start_has_its_own_finish(lines: [Line], history: History) -> Bool {
+  every at, line in lines {
+    if line.event is :run(name) | :retry(name) {
+      finish_line(at, history) is some(end)
+        and at < end < lines.size
+        and (finishes(lines[end], name, :passed) or finishes(lines[end], name, :skipped))
+        and not tracker.are_different(line.worker, lines[end].worker)
+        and every other in 0..at {
+          if lines[other].event is :run(_) | :retry(_) { finish_line(other, history) != end }
+        }
+    }
+  }
+}
+
+spec fn finish_line(start: Int, history: History) -> Size? {
+  id = try (try history.owners.get(start)).first()
+  (try history.attempts.get(id)).ending.line()
+}
+
+// Tests began and all of them finished, with no failure, retry or crash.
+spec fn is_clean_run(lines: [Line], attempts: [Attempt]) -> Bool {
+  (any line in lines { line.event is :run(_) })
+    and (every line in lines { line.event is not :finish(_, :failed) | :retry(_) | :crash })
+    and every attempt in attempts { attempt.ending is :finished(_, _) }
+}

@@ -1,0 +1,66 @@
+// Follows a subtest's retry line up through its parents to the marker.
+part of analysis
+
+spec fn is_retried_rightly(attempt: Attempt, lines: [Line]) -> Bool {
+  if attempt.retry_line is some(at) {
+    at <= attempt.first_line < lines.size and retries(lines[at], attempt.name)
+  }
+}
+
+proof fn retry_line_is_a_retry(id: Int, attempts: [Attempt], lines: [Line]) {
+  require 0 <= id < attempts.size and tracker.every_attempt_has_a_marker(attempts, lines)
+  decreases attempts[id].first_line
+  claim is_retried_rightly(attempts[id], lines)
+
+  if attempts[id].parent is some(parent) { retry_line_is_a_retry(parent, attempts, lines) }
+}
+
+proof fn failure_is_kept(analysis: Analysis, at: Int) {
+  require 0 <= at < analysis.lines.size
+  require tracker.every_attempt_has_a_marker(analysis.history.attempts, analysis.lines)
+  require tracker.only_own_markers_finish(analysis.history.attempts, analysis.lines)
+  require tracker.no_result_is_lost(analysis.history.attempts, analysis.lines, analysis.lines.size)
+  require verdicts.are_judged(analysis.tests, analysis.history.attempts)
+  claim keeps_any_failure(analysis, at)
+
+  attempts = analysis.history.attempts
+  if analysis.lines[at].event is :finish(name, :failed) {
+    prove attempts.find_where(
+      attempt => attempt.name == name and attempt.ending == :finished(:failed, at)
+    ) is not none
+    if attempts.find_where(
+      attempt => attempt.name == name and attempt.ending == :finished(:failed, at)
+    ) is some(id) and analysis.tests.first_where(each => each.name == name) is some(each) {
+      prove each.attempts.has(id)
+      prove each.verdict is not :passed | :skipped
+      if each.verdict is :passed_on_retry {
+        prove any retry in each.attempts { verdicts.makes_up_for(attempts[retry], attempts[id]) }
+        prove every retry in each.attempts {
+          if verdicts.makes_up_for(attempts[retry], attempts[id]) {
+            passes_on_retry_after(at, name, analysis.lines)
+          }
+        } by {
+          retry_line_is_a_retry(retry, attempts, analysis.lines)
+          prove attempts[retry].start is not :missing
+        }
+      }
+    }
+  }
+}
+
+proof fn starts_are_paired(lines: [Line], history: History) {
+  require tracker.every_attempt_has_a_marker(history.attempts, lines)
+  require tracker.every_start_is_owned(history.owners, history.attempts, lines, lines.size)
+  require tracker.only_own_markers_finish(history.attempts, lines)
+  require tracker.no_marker_is_shared(history.attempts)
+  require every attempt in history.attempts { attempt.ending is :finished(:passed | :skipped, _) }
+  claim every_start_has_its_own_finish(lines, history)
+}
+
+proof fn no_trouble_without_a_marker(lines: [Line], attempts: [Attempt]) {
+  require tracker.every_attempt_has_a_marker(attempts, lines)
+  require tracker.only_own_markers_finish(attempts, lines)
+  require every line in lines { line.event is not :finish(_, :failed) | :retry(_) }
+  require every attempt in attempts { attempt.ending is :finished(_, _) }
+  claim every attempt in attempts { not verdicts.shows_trouble(attempt) }
+}
