@@ -1,6 +1,6 @@
 // The output for programs. An attempt is referred to by its index, and lines are counted from 1.
 import json { Json }
-import ./history { Attempt, AttemptId, History, Outcome, Start }
+import ./history { Attempt, AttemptId, Ending, History, Outcome, Start }
 import ./report { Line, Worker }
 import ./transcripts
 import ./verdicts { Test, Verdict }
@@ -32,8 +32,66 @@ data CrashEntry { line: Int, worker: Worker?, victims: List<AttemptId>, suspects
 data LineEntry { number: Int, owners: List<AttemptId>, text: Text?, base64: List<u8>? }
 
 pub fn encode(lines: [Line], history: History, tests: [Test]) -> Text {
+  claim is_json_of(result.bytes, lines, history, tests)
+
+  json.encode(document_of(lines, history, tests))
+}
+
+// Read back, the text has each line once, in order, byte for byte and with its owners. It has every
+// verdict, outcome and crash too. Names, and the lines listed under an attempt, are only tested.
+pub spec fn is_json_of(text: [u8], lines: [Line], history: History, tests: [Test]) -> Bool {
+  any document: Document {
+    json.spells(text, document) and is_faithful(document, lines, history, tests)
+  }
+}
+
+spec fn is_faithful(document: Document, lines: [Line], history: History, tests: [Test]) -> Bool {
+  document.lines.size == lines.size
+    and (every at, entry in document.lines {
+      entry.number == at + 1
+        and history.owners.get(at) == entry.owners
+        and holds_exactly(entry, lines[at].bytes)
+    })
+    and document.tests.size == tests.size
+    and (every k, entry in document.tests {
+      entry.verdict == tests[k].verdict and entry.attempts == tests[k].attempts
+    })
+    and document.attempts.size == history.attempts.size
+    and (every id, entry in document.attempts {
+      is_outcome_of(entry.outcome, history.attempts[id].ending)
+    })
+    and document.crashes.size == history.crashes.size
+    and every k, entry in document.crashes {
+      crash = history.crashes[k]
+      entry.line == crash.line + 1
+        and entry.worker == crash.worker
+        and entry.victims == crash.victims
+        and entry.suspects == crash.suspects
+    }
+}
+
+spec fn holds_exactly(entry: LineEntry, bytes: [u8]) -> Bool {
+  if entry.text is some(text) {
+    text.bytes == bytes and entry.base64 is none
+  } else {
+    entry.base64 == bytes
+  }
+}
+
+spec fn is_outcome_of(outcome: Outcome, ending: Ending) -> Bool {
+  match outcome {
+    :passed => ending is :finished(:passed, _)
+    :failed => ending is :finished(:failed, _)
+    :skipped => ending is :finished(:skipped, _)
+    :interrupted => ending is not :finished(_, _)
+  }
+}
+
+fn document_of(lines: [Line], history: History, tests: [Test]) -> Document {
+  claim is_faithful(result, lines, history, tests)
+
   possible_lines = transcripts.possible_lines(history)
-  json.encode(Document {
+  Document {
     tests: tests.map(each => TestEntry {
       name: each.name.utf8_lossy(),
       verdict: each.verdict,
@@ -50,7 +108,7 @@ pub fn encode(lines: [Line], history: History, tests: [Test]) -> Text {
       suspects: crash.suspects,
     }),
     lines: List.filled_by(lines.size, at => line_entry(at, lines[at].bytes, history.owners[at])),
-  })
+  }
 }
 
 fn attempt_entry(attempt: Attempt, possible_lines: [Size], history: History) -> AttemptEntry {

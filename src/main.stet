@@ -23,6 +23,15 @@ fn run(options: Options) -> u8 {
     }
   }
 
+  claim if succeeds and options.json {
+    any io.Reader.read_all(_, _) returned input {
+      found = analysis.analyze(input)
+      io.printed() is some(out)
+        and out.strip_suffix("\n") is some(text)
+        and json_output.is_json_of(text, found.lines, found.history, found.tests)
+    }
+  }
+
   input = io.reader_or_stdin(options.report?.path()).read_all()
   Analysis { lines, history, tests, status } = analysis.analyze(input)
   if options.compare {
