@@ -1,8 +1,14 @@
 // Sorts a report's lines by who could have written them.
+part proofs/transcripts
+
 import ./history { AttemptId, History }
 
 // All the lines that have exactly these possible owners. With one owner, it's a transcript.
 pub data Section { owners: List<AttemptId>, lines: List<Size> }
+
+pub spec fn in_order(all: [Section]) -> List<Int> {
+  all.flat_map(section => section.lines.map(at => Int(at)))
+}
 
 // Returns the transcripts, then the uncertain lines, and then the lines outside any test.
 pub fn sections(owners: [List<AttemptId>]) -> List<Section> {
@@ -15,6 +21,9 @@ pub fn sections(owners: [List<AttemptId>]) -> List<Section> {
   claim every section in result {
     section.lines == range_list(0, owners.size).filter(at => owners[at] == section.owners)
   }
+
+  // So the sections, one after another, are the report's lines in another order.
+  claim is_permutation(in_order(result), range_list(0, owners.size))
 
   lines = List.filled_by(owners.size, at => Size(at))
   prove lines == range_list(0, owners.size)
@@ -38,6 +47,12 @@ pub fn sections(owners: [List<AttemptId>]) -> List<Section> {
   spec unsorted = all
   all.sort_by(section => (section.owners.is_empty(), section.owners.size > 1))
   prove every section in all { unsorted.has(section) }
+  prove every at in in_order(all) + range_list(0, owners.size) {
+    in_order(all).count_of(at) == range_list(0, owners.size).count_of(at)
+  } by {
+    line_is_counted_once(all, owners, at)
+  }
+
   all
 }
 
