@@ -5,7 +5,7 @@ part report_rules
 pub type Name = List<u8>
 
 // A worker's name, such as w2.
-pub type Worker = Text
+pub type Worker = Text where not it.has('\n')
 
 pub table Finish | marker: Str {
   passed         | "--- PASS: "

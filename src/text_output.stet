@@ -1,37 +1,88 @@
 // The output for people: a summary, and then every line of the report under its owners.
 import ./history { Attempt, AttemptId, Crash, History }
+import ./page { Page }
 import ./report { Line }
-import ./transcripts
+import ./transcripts { Section }
 import ./verdicts { Test, Verdict }
 import ./wording
 
 const verdict_width = 17
 
 pub fn write<E>(lines: [Line], history: History, tests: [Test], add: fn([u8]) fails E) {
-  add("{totals(tests)}\n")
-  for each in tests { add("{verdict_row(each, history.attempts)}\n") }
-  for crash in history.crashes { add("\n{crash_summary(crash, history.attempts)}") }
+  proved require are_single_lines(lines)
 
+  add(summary(history, tests).bytes)
   possible_lines = transcripts.possible_lines(history)
-  number_width = "{lines.size}".size
   for section in transcripts.sections(history.owners) {
-    add("\n== {heading(section.owners, history.attempts)}\n")
-    for at in section.lines {
-      add("{"{wording.line_number(at)}".pad_start(number_width)} | ")
-      add(lines[at].bytes)
-      if not lines[at].bytes.ends_with("\n") { add("\n") }
-    }
-
-    if section.owners is [id] {
-      uncertain = possible_lines[id].filter(at => history.is_uncertain(at))
-      if not uncertain.is_empty() {
-        add("It may also have written {wording.lines(uncertain)}.\n")
-      }
-    }
+    add(section_page(section, lines, history, possible_lines).bytes)
   }
 }
 
+pub spec fn are_single_lines(lines: [Line]) -> Bool {
+  every line in lines {
+    every at in 0..line.bytes.size - 1 { line.bytes[at] != '\n' }
+  }
+}
+
+spec fn row_for(at: Int, lines: [Line]) -> List<u8> {
+  if 0 <= at < lines.size {
+    page.row(at, lines[at].bytes, signed_decimal(lines.size).size)
+  } else {
+    []
+  }
+}
+
+fn summary(history: History, tests: [Test]) -> Page {
+  claim page.rows_in(result.bytes).is_empty()
+
+  var out = Page()
+  out.add_note(totals(tests))
+  for each in tests { out.add_note(verdict_row(each, history.attempts)) }
+  for crash in history.crashes {
+    who = if crash.worker is some(worker) { "Worker {worker}" } else { "The runner" }
+    out.add_note("")
+    out.add_note("{who} crashed at {wording.line(crash.line)}")
+    for id in crash.victims { out.add_note("  unfinished: {label(history.attempts[id])}") }
+    for id in crash.suspects {
+      out.add_note("  unfinished, worker unknown: {label(history.attempts[id])}")
+    }
+  }
+
+  out
+}
+
+fn section_page(
+  section: Section,
+  lines: [Line],
+  history: History,
+  possible_lines: [List<Size>],
+) -> Page {
+  proved require are_single_lines(lines)
+  claim page.rows_in(result.bytes) == section.lines.map(at => row_for(at, lines))
+
+  var out = Page()
+  out.add_note("")
+  out.add_note("== {heading(section.owners, history.attempts)}")
+  number_width = "{lines.size}".size
+  for done, at in section.lines {
+    invariant page.rows_in(out.bytes) == section.lines[..done].map(each => row_for(each, lines))
+
+    out.add_row(at, lines[at].bytes, number_width)
+  }
+
+  if section.owners is [id] {
+    uncertain = possible_lines[id].filter(at => history.is_uncertain(at))
+    if not uncertain.is_empty() {
+      out.add_note("It may also have written {wording.lines(uncertain)}.")
+    }
+  }
+
+  out
+}
+
 fn totals(tests: [Test]) -> Text {
+  claim not result.bytes.has('\n') and not page.is_row(result.bytes)
+
   if tests.is_empty() { return "No tests" }
   counts = Verdict.all.filter_map(verdict => {
     count = tests.count(each => each.verdict == verdict)
@@ -42,23 +93,16 @@ fn totals(tests: [Test]) -> Text {
 }
 
 fn verdict_row(judged: Test, attempts: [Attempt]) -> Text {
+  claim not result.bytes.has('\n') and not page.is_row(result.bytes)
+
   row = "  {judged.verdict.label.pad_end(verdict_width)}{wording.name(judged.name)}"
   if judged.attempts.size == 1 { return row }
   "{row} ({judged.attempts.map(id => attempts[id].outcome().name).join(", then ")})"
 }
 
-fn crash_summary(crash: Crash, attempts: [Attempt]) -> Text {
-  who = if crash.worker is some(worker) { "Worker {worker}" } else { "The runner" }
-  var summary = "{who} crashed at {wording.line(crash.line)}\n"
-  for id in crash.victims { summary += "  unfinished: {label(attempts[id])}\n" }
-  for id in crash.suspects {
-    summary += "  unfinished, worker unknown: {label(attempts[id])}\n"
-  }
-
-  summary
-}
-
 fn heading(owners: [AttemptId], attempts: [Attempt]) -> Text {
+  claim not result.bytes.has('\n')
+
   match owners {
     [] => "Outside any test"
     [id] => "{label(attempts[id])}: {ending(attempts[id])}"
@@ -68,6 +112,8 @@ fn heading(owners: [AttemptId], attempts: [Attempt]) -> Text {
 
 // The first line tells one attempt at a test from another.
 fn label(attempt: Attempt) -> Text {
+  claim not result.bytes.has('\n')
+
   start = match attempt.start {
     :run | :within_retry => "started"
     :retry => "retried"

@@ -10,6 +10,8 @@ pub fn line(at: Size) -> Text { "line {line_number(at)}" }
 
 // Describes ascending lines, as in "lines 2, 5-7".
 pub fn lines(ascending: [Size]) -> Text {
+  claim not result.bytes.has('\n')
+
   var ranges = List<Text>(), from = 0
   for index, at in ascending {
     if ascending.get(index + 1) == at + 1 { continue }
