@@ -32,6 +32,13 @@ fn run(options: Options) -> u8 {
     }
   }
 
+  claim if succeeds and not options.json and not options.compare {
+    any io.Reader.read_all(_, _) returned input {
+      io.printed() is some(text)
+        and text_output.shows_each_line_once(text, analysis.analyze(input).lines)
+    }
+  }
+
   input = io.reader_or_stdin(options.report?.path()).read_all()
   Analysis { lines, history, tests, status } = analysis.analyze(input)
   if options.compare {
@@ -40,12 +47,14 @@ fn run(options: Options) -> u8 {
     return if differences.is_empty() { 0 } else { 1 }
   }
 
-  io.with_stdout(add => if options.json {
-    add(json_output.encode(lines, history, tests))
-    add("\n")
+  if options.json {
+    io.with_stdout(add => {
+      add(json_output.encode(lines, history, tests))
+      add("\n")
+    })
   } else {
-    text_output.write(lines, history, tests, add)
-  })
+    text_output.print(lines, history, tests)
+  }
 
   status.exit_code
 }

@@ -1,4 +1,7 @@
 // The output for people: a summary, and then every line of the report under its owners.
+part proofs/text_output
+
+import io
 import ./history { Attempt, AttemptId, Crash, History }
 import ./page { Page }
 import ./report { Line }
@@ -8,14 +11,41 @@ import ./wording
 
 const verdict_width = 17
 
-pub fn write<E>(lines: [Line], history: History, tests: [Test], add: fn([u8]) fails E) {
-  proved require are_single_lines(lines)
-
-  add(summary(history, tests).bytes)
-  possible_lines = transcripts.possible_lines(history)
-  for section in transcripts.sections(history.owners) {
-    add(section_page(section, lines, history, possible_lines).bytes)
+pub fn print(lines: [Line], history: History, tests: [Test]) {
+  proved require are_single_lines(lines) and history.owners.size == lines.size
+  claim if succeeds {
+    io.printed() is some(text) and shows_each_line_once(text, lines)
   }
+
+  top = summary(history, tests)
+  sections = transcripts.sections(history.owners)
+  possible_lines = transcripts.possible_lines(history)
+  io.with_stdout(add => {
+    add(top.bytes)
+    for section in sections { add(section_page(section, lines, history, possible_lines)) }
+  })
+
+  prove io.printed()
+    == top.bytes
+      + sections.flat_map(section => section_page(section, lines, history, possible_lines))
+  prove every section in sections {
+    section_page(section, lines, history, possible_lines) returns _
+  }
+
+  spec pages = sections.map(section => section_page(section, lines, history, possible_lines))
+  prove io.printed() == top.bytes + pages.flat_map(bytes => bytes)
+  proof rows_add_up(pages, sections, lines)
+  proof page.rows_of_both(top.bytes, pages.flat_map(bytes => bytes))
+  proof permutation_map(
+    transcripts.in_order(sections),
+    range_list(0, lines.size),
+    at => row_for(at, lines),
+  )
+}
+
+// The text's numbered rows are the report's lines: each once, with its own number and bytes.
+pub spec fn shows_each_line_once(text: [u8], lines: [Line]) -> Bool {
+  is_permutation(page.rows_in(text), range_list(0, lines.size).map(at => row_for(at, lines)))
 }
 
 pub spec fn are_single_lines(lines: [Line]) -> Bool {
@@ -56,9 +86,10 @@ fn section_page(
   lines: [Line],
   history: History,
   possible_lines: [List<Size>],
-) -> Page {
+) -> List<u8> {
   proved require are_single_lines(lines)
-  claim page.rows_in(result.bytes) == section.lines.map(at => row_for(at, lines))
+  claim page.ends_a_line(result)
+  claim page.rows_in(result) == section.lines.map(at => row_for(at, lines))
 
   var out = Page()
   out.add_note("")
@@ -77,7 +108,7 @@ fn section_page(
     }
   }
 
-  out
+  out.bytes
 }
 
 fn totals(tests: [Test]) -> Text {

@@ -1,12 +1,14 @@
+import system { FakeStdout }
 import ./report
 import ./tracker
+
+with Stdout, Console = FakeStdout.new()
 
 fn output_for(input: [u8]) -> List<u8> {
   lines = report.parse(input)
   history = tracker.track(lines)
-  var output = List<u8>()
-  write(lines, history, verdicts.judge(history.attempts), piece => output.extend(piece))
-  output
+  print(lines, history, verdicts.judge(history.attempts))
+  copy Stdout.out
 }
 
 test "each way of being interrupted is explained" {

@@ -1,0 +1,24 @@
+// Adds up the rows of all the pages.
+part of text_output
+
+proof fn rows_add_up(pages: [List<u8>], sections: [Section], lines: [Line]) {
+  require pages.size == sections.size
+  require every k, bytes in pages {
+    page.ends_a_line(bytes)
+      and page.rows_in(bytes) == sections[k].lines.map(at => row_for(at, lines))
+  }
+
+  decreases pages.size
+  claim page.ends_a_line(pages.flat_map(bytes => bytes))
+  claim page.rows_in(pages.flat_map(bytes => bytes))
+    == transcripts.in_order(sections).map(at => row_for(at, lines))
+
+  if pages.size > 0 {
+    last = pages.size - 1
+    rows_add_up(pages[..last], sections[..last], lines)
+    page.rows_of_both(pages[..last].flat_map(bytes => bytes), pages[last])
+    prove pages.flat_map(bytes => bytes) == pages[..last].flat_map(bytes => bytes) + pages[last]
+    prove transcripts.in_order(sections)
+      == transcripts.in_order(sections[..last]) + sections[last].lines.map(at => Int(at))
+  }
+}
