@@ -1,3 +1,4 @@
+import ./reports { jumbled_report }
 import ./tracker
 
 fn output_for(input: [u8]) -> Text {
@@ -41,4 +42,17 @@ test "the lines give back the report exactly" (pieces: List<List<u8>>) {
   }
 
   expect restored == input
+}
+
+test "each attempt lists the lines that name it, and goes by its test's name" (seed: u64) {
+  document = json.decode<Document>(output_for(jumbled_report(seed)))
+  for id, attempt in document.attempts {
+    own = document.lines.filter(line => line.owners.has(id))
+    expect attempt.lines == own.filter(line => line.owners.size == 1).map(line => line.number)
+    expect attempt.uncertain_lines
+      == own.filter(line => line.owners.size > 1).map(line => line.number)
+    expect (own[0].text else "").words().has(attempt.name)
+    expect document.tests.filter(each => each.attempts.has(id)).map(each => copy each.name)
+      == [copy attempt.name]
+  }
 }

@@ -1,5 +1,7 @@
 import system { FakeStdout }
+import ./analysis { Analysis }
 import ./report
+import ./reports { jumbled_report }
 import ./tracker
 
 with Stdout, Console = FakeStdout.new()
@@ -75,4 +77,69 @@ test "the numbered rows give back the report, each line once" (pieces: List<Piec
   expect rows.map(row => row.0) == List.filled_by(rows.size, at => at + 1)
   if not input.is_empty() and not input.ends_with("\n") { input.push('\n') }
   expect rows.flat_map(row => copy row.1) == input
+}
+
+test "a name can't forge a row or a heading" {
+  input = "=== RUN   A\r1 | forged\x1b[1G== B\n"
+  expect output_for(input).utf8_lossy().lines()[1]
+    == "  interrupted      A\u{fffd}1 | forged\u{fffd}[1G== B"
+}
+
+fn number_in(text: Str) -> Int { text.trim().to_int() else panic("not a number") }
+
+// The attempts that some text names, as in "A (started at line 3)", by their names and first lines.
+fn named_in(text: Str) -> List<(Text, Int)> {
+  text.split_text(" or ").map(label => {
+    (before, some(after)) = label.cut_text(" (") else panic("not a label")
+    (
+      copy before.cut_last(' ').1 else copy before,
+      number_in((after.cut(')').0.cut_last(' ').1 else "")),
+    )
+  })
+}
+
+fn names_of(ids: [AttemptId], history: History) -> List<(Text, Int)> {
+  ids.map(id => (history.attempts[id].name.utf8_lossy(), history.attempts[id].first_line + 1))
+}
+
+test "the summary gives each test's verdict and each crash's unfinished attempts" (seed: u64) {
+  input = jumbled_report(seed)
+  Analysis { history, tests, .. } = analysis.analyze(input)
+  text = output_for(input).utf8_lossy()
+  blocks = text.split_text("\n\n").map(block => block.lines())
+  expect blocks[0].size == 1 + tests.size
+  for k, each in tests {
+    (verdict, some(rest)) = blocks[0][1 + k].trim().cut_text("  ") else panic("no verdict")
+    expect verdict == each.verdict.name.replace("_", " ")
+    expect rest.trim().cut(' ').0.bytes == each.name
+  }
+
+  for k, crash in history.crashes {
+    block = blocks[1 + k]
+    expect block[0].ends_with(" crashed at line {crash.line + 1}")
+    expect block[1..].flat_map(named_in) == names_of(crash.victims + crash.suspects, history)
+    expect block.count(row => row.starts_with("  unfinished: ")) == crash.victims.size
+  }
+}
+
+test "each row is under a heading that names its owners, and a lone owner's outcome" (seed: u64) {
+  input = jumbled_report(seed)
+  history = analysis.analyze(input).history
+  text = output_for(input).utf8_lossy()
+  var heading = ""
+  for row in text.lines() {
+    if row.starts_with("== ") { heading = row }
+    (number, some(_)) = row.cut_text(" | ") else continue
+    owners = history.owners[number_in(number) - 1]
+    if owners.is_empty() {
+      expect heading == "== Outside any test"
+      continue
+    }
+
+    expect named_in(heading) == names_of(owners, history)
+    expect heading.starts_with("== Uncertain: ") == (owners.size > 1)
+    if owners is [id] {
+      expect heading.contains("): {history.attempts[id].outcome().name}")
+    }
+  }
 }

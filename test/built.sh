@@ -8,6 +8,16 @@ status=0
 test "$status" = 1
 cmp output "$samples/parallel.expected.txt"
 
+# Output that's lost mustn't look like a passing run.
+if test -w /dev/full; then
+  printf '=== RUN   A\n--- PASS: A (0.0s)\n' > passing
+  for option in '' --json --compare; do
+    status=0
+    "$PROGRAM" $option passing > /dev/full 2> errors || status=$?
+    test "$status" = 2
+  done
+fi
+
 # Writes 100,000 passing tests of ten lines each, running on $1 workers.
 generate() {
   awk -v workers="$1" 'BEGIN {
