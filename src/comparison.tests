@@ -36,3 +36,19 @@ test "both readers take a damaged line the same way" (position: u8, byte: u8?) {
   if byte is some(new) { damaged[at] = new } else { damaged.truncate(at) }
   expect compare(concat([damaged, "\nmessage\n"])).is_empty()
 }
+
+// The tests of the match with the old reader rely on this.
+test "a change to any part of an attempt is a difference" {
+  input = "=== RUN   A\nmessage\n--- PASS: A (0.0s)\n"
+  history = tracker.track(report.parse(input))
+  same = OldAttempt { name: "A", is_retry: false, outcome: :passed, lines: [0, 1, 2] }
+  expect differences([copy same], history).is_empty()
+
+  changed = each(
+    OldAttempt { ..same, name: "B" },
+    OldAttempt { ..same, is_retry: true },
+    OldAttempt { ..same, outcome: :skipped },
+    OldAttempt { ..same, lines: [0, 2] },
+  )
+  expect differences([changed], history).map(found => found.first_line) == [0]
+}

@@ -25,6 +25,8 @@ test "each exit code" with scenarios {
     expect run_command("", input: passing).exit_code == 0
     expect run_command("", input: passing + "[w1] !!! CRASH: idle\n").exit_code == 1
     expect run_command("", input: flaky).exit_code == 3
+    late = "[w1] === RUN   A\n[w2] === RETRY A\n[w2] --- PASS: A (0.0s)\n[w1] --- FAIL: A (0.0s)\n"
+    expect run_command("", input: late).exit_code == 1
     expect run_command("") == CommandResult { exit_code: 1, stdout: "No tests\n" }
     expect run_command("x")
       == CommandResult { exit_code: 2, stderr: "untangle: \"x\": no such file or folder\n" }

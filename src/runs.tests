@@ -17,7 +17,13 @@ const logged: List<Text> = ["hello", "--- PASS: A (0.01s)", "=== RUN   A/AB", "!
 type Tags = kept | some_lost | markers_lost | all_lost
 
 // Attempts are known by their first lines here.
-data RealAttempt { name: Text, worker: u8, start_is_tagged: Bool, outcome: Outcome = :interrupted }
+data RealAttempt {
+  name: Text,
+  worker: u8,
+  start_is_tagged: Bool,
+  outcome: Outcome = :interrupted,
+  last_line: Size? = none,
+}
 
 data RealLine {
   step: Step,
@@ -54,10 +60,12 @@ fn Run.perform(edit self, worker: u8, action: Action, is_tagged: Bool) {
     :finish(finish) => {
       finished = writer else return
       @attempts[finished].outcome = Outcome.from_name(finish.name) else panic("each is an outcome")
+      @attempts[finished].last_line = @lines.size
       @open.retain(at => at != finished)
     }
     :crash => {
       killed = stack
+      for at in stack { @attempts[at].last_line = @lines.size }
       @open.retain(at => not stack.has(at))
     }
     :log(_) | :print(_) => {}
@@ -156,6 +164,24 @@ test "whichever tags are lost, nothing that went wrong is reported as passed" (s
     if real.outcome is :passed | :skipped { continue }
     expect tests.any(
       each => each.name == real.name.bytes and each.verdict is not :passed | :skipped
+    )
+  }
+}
+
+test "a test that went wrong, and never passed after that, is still failing" (seed: u64) {
+  run = simulate_run(seed, each(2, 4), each(Tags.kept, Tags.some_lost))
+  tests = verdicts.judge(tracker.track(report.parse(run.report())).attempts)
+  for _, real in run.attempts {
+    if real.outcome is :passed | :skipped { continue }
+    passed_later = run.attempts.any(
+      (at, other) => other.name == real.name
+        and other.outcome is :passed
+        and real.last_line is some(end)
+        and end < at
+    )
+    if passed_later { continue }
+    expect tests.any(
+      each => each.name == real.name.bytes and each.verdict is :failed | :interrupted
     )
   }
 }
