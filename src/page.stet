@@ -44,15 +44,12 @@ pub fn Page.add_row(edit self, at: Size, line: [u8], number_width: Size) {
   claim rows_in(@bytes) == rows_in(old @bytes) + [row(at, line, number_width)]
 
   number = "{wording.line_number(at)}".pad_start(number_width)
-  prove every byte in number.bytes { byte is ' ' | '0'..='9' }
   prove row(at, line, number_width)[number.size + 1] == '|'
-  prove is_row(row(at, line, number_width))
   proof one_more_line(@bytes, row(at, line, number_width))
   @bytes.extend(number)
   @bytes.extend(" | ")
   @bytes.extend(line.strip_suffix("\n") else line)
   @bytes.push('\n')
-  prove @bytes == old @bytes + (row(at, line, number_width) + ['\n'])
 }
 
 pub proof fn rows_of_both(first: [u8], second: [u8]) {

@@ -89,12 +89,6 @@ fn parse_event(text: [u8]) -> Event {
   if marked_name(text, "=== RETRY ") is some(name) { return :retry(name) }
 
   untimed = strip_duration(text) else return :message
-  prove every name: Name {
-    is_timed_marker(text, "--- PASS: ", name) == is_marker(untimed, "--- PASS: ", name)
-      and is_timed_marker(text, "--- FAIL: ", name) == is_marker(untimed, "--- FAIL: ", name)
-      and is_timed_marker(text, "--- SKIP: ", name) == is_marker(untimed, "--- SKIP: ", name)
-  }
-
   for finish in Finish.all {
     if marked_name(untimed, finish.marker) is some(name) { return :finish(name, finish) }
   }

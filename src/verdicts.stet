@@ -88,12 +88,7 @@ fn verdict_of(ids: [AttemptId], attempts: [Attempt]) -> Verdict {
   claim is_fair(result, ids, attempts)
 
   last_retry = last_passed_retry(ids, attempts)
-  prove every id in ids {
-    is_unresolved(attempts[id], last_retry) == still_counts(attempts[id], ids, attempts)
-  }
-
   if ids.find_last_where(id => is_unresolved(attempts[id], last_retry)) is some(k) {
-    prove is_last_to_count(k, ids, attempts)
     return if attempts[ids[k]].outcome() is :failed { :failed } else { :interrupted }
   }
 

@@ -32,7 +32,6 @@ proof fn failure_is_kept(analysis: Analysis, at: Int) {
       attempt => attempt.name == name and attempt.ending == :finished(:failed, at)
     ) is some(id) and analysis.tests.first_where(each => each.name == name) is some(each) {
       prove each.attempts.has(id)
-      prove each.verdict is not :passed | :skipped
       if each.verdict is :passed_on_retry {
         prove any retry in each.attempts { verdicts.makes_up_for(attempts[retry], attempts[id]) }
         prove every retry in each.attempts {
@@ -41,7 +40,6 @@ proof fn failure_is_kept(analysis: Analysis, at: Int) {
           }
         } by {
           retry_line_is_a_retry(retry, attempts, analysis.lines)
-          prove attempts[retry].start is not :missing
         }
       }
     }

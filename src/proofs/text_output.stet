@@ -17,8 +17,5 @@ proof fn rows_add_up(pages: [List<u8>], sections: [Section], lines: [Line]) {
     last = pages.size - 1
     rows_add_up(pages[..last], sections[..last], lines)
     page.rows_of_both(pages[..last].flat_map(bytes => bytes), pages[last])
-    prove pages.flat_map(bytes => bytes) == pages[..last].flat_map(bytes => bytes) + pages[last]
-    prove transcripts.in_order(sections)
-      == transcripts.in_order(sections[..last]) + sections[last].lines.map(at => Int(at))
   }
 }

@@ -121,8 +121,6 @@ proof fn beginning_stays(id: Int, line: Line, before: [Attempt], after: [Attempt
     and before[id].first_line <= at
   require is_begun_by(before[id], line, before)
   claim is_begun_by(after[id], line, after)
-
-  if line.event is :run(_) | :retry(_) { parent_stays(before[id], line.worker, before, after, at) }
 }
 
 proof fn finishers_stay_named(

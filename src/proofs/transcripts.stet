@@ -23,7 +23,5 @@ proof fn line_is_counted_once(all: [Section], owners: [List<AttemptId>], at: Int
     prove picked.all_distinct(each => each)
     prove picked.has(at) == (0 <= at < owners.size and last.owners == owners[at])
     prove picked.count_of(at) <= 1
-    prove last.lines.map(each => Int(each)).count_of(at)
-      == if 0 <= at < owners.size and last.owners == owners[at] { 1 } else { 0 }
   }
 }
