@@ -2,7 +2,7 @@
 part proofs/text_output
 
 import io
-import ./history { Attempt, AttemptId, Crash, History }
+import ./history { Attempt, AttemptId, History }
 import ./page { Page }
 import ./report { Line }
 import ./transcripts { Section }

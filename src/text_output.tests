@@ -91,12 +91,11 @@ fn number_in(text: Str) -> Int { text.trim().to_int() else panic("not a number")
 fn named_in(text: Str) -> List<(Text, Int)> {
   text.split_text(" or ").map(label => {
     (before, some(after)) = label.cut_text(" (") else panic("not a label")
-    (
-      copy before.cut_last(' ').1 else copy before,
-      number_in((after.cut(')').0.cut_last(' ').1 else "")),
-    )
+    (copy last_word(before), number_in(last_word(after.cut(')').0)))
   })
 }
+
+fn last_word(text: Str) -> Str { text.cut_last(' ').1 else text }
 
 fn names_of(ids: [AttemptId], history: History) -> List<(Text, Int)> {
   ids.map(id => (history.attempts[id].name.utf8_lossy(), history.attempts[id].first_line + 1))

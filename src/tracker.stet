@@ -58,20 +58,7 @@ pub fn track(lines: [Line]) -> History {
 
     spec before = tracker.attempts
     owners.push(tracker.follow(line, at))
-    prove every id in 0..before.size {
-      is_begun_by(tracker.attempts[id], lines[before[id].first_line], tracker.attempts)
-    } by {
-      beginning_stays(id, lines[before[id].first_line], before, tracker.attempts, at)
-    }
-
-    prove every done in 0..at {
-      if lines[done].event is :finish(_, _) {
-        names_all_finishers(owners[done], tracker.attempts, lines[done], done)
-      }
-    } by {
-      finishers_stay_named(owners[done], before, tracker.attempts, lines[done], done, at)
-    }
-
+    proof beginnings_stay(before, tracker.attempts, lines, at)
     proof causes_stay(before, tracker.attempts, lines, at)
     proof nothing_starts_to_linger(before, tracker.attempts, line, at)
     proof doubts_stay_right(before, tracker.attempts, lines, at)
@@ -79,21 +66,7 @@ pub fn track(lines: [Line]) -> History {
       leaves_out_the_waiting(owners[at], before, lines, at)
     }
 
-    prove every done in 0..=at {
-      if lines[done].event is :message | :crash {
-        leaves_out_the_waiting(owners[done], tracker.attempts, lines, done)
-      }
-    } by {
-      waiting_stay_out(owners[done], before, tracker.attempts, lines, done, at)
-    }
-
-    prove every done in 0..=at {
-      if lines[done].event is :message | :crash {
-        names_all_writers(owners[done], tracker.attempts, lines[done].worker, done)
-      }
-    } by {
-      writers_stay_named(owners[done], before, tracker.attempts, lines[done].worker, done, at)
-    }
+    proof owners_stay_right(owners, before, tracker.attempts, lines, at)
   }
 
   Tracker { attempts, crashes, .. } = take tracker

@@ -115,12 +115,64 @@ proof fn parent_stays(
   claim has_right_parent(child, worker, after)
 }
 
+proof fn beginnings_stay(before: [Attempt], after: [Attempt], lines: [Line], at: Int) {
+  require keeps_the_past(before, after, at) and every attempt in before { is_before(attempt, at) }
+  require every_attempt_has_a_marker(before, lines)
+  claim every id in 0..before.size {
+    is_begun_by(after[id], lines[before[id].first_line], after)
+  } by {
+    beginning_stays(id, lines[before[id].first_line], before, after, at)
+  }
+}
+
 proof fn beginning_stays(id: Int, line: Line, before: [Attempt], after: [Attempt], at: Int) {
   require keeps_the_past(before, after, at)
     and 0 <= id < before.size
     and before[id].first_line <= at
   require is_begun_by(before[id], line, before)
   claim is_begun_by(after[id], line, after)
+}
+
+// What was true of the owners before line `at` was read is still true after it.
+proof fn owners_stay_right(
+  owners: [List<AttemptId>],
+  before: [Attempt],
+  after: [Attempt],
+  lines: [Line],
+  at: Int,
+) {
+  require keeps_the_past(before, after, at) and 0 <= at < lines.size and owners.size == at + 1
+  require every done in 0..at {
+    if lines[done].event is :finish(_, _) {
+      names_all_finishers(owners[done], before, lines[done], done)
+    }
+  }
+
+  require every_writer_is_named(owners, before, lines, at + 1)
+  require waiting_parents_are_left_out(owners, before, lines, at + 1)
+  claim every done in 0..at {
+    if lines[done].event is :finish(_, _) {
+      names_all_finishers(owners[done], after, lines[done], done)
+    }
+  } by {
+    finishers_stay_named(owners[done], before, after, lines[done], done, at)
+  }
+
+  claim every done in 0..=at {
+    if lines[done].event is :message | :crash {
+      leaves_out_the_waiting(owners[done], after, lines, done)
+    }
+  } by {
+    waiting_stay_out(owners[done], before, after, lines, done, at)
+  }
+
+  claim every done in 0..=at {
+    if lines[done].event is :message | :crash {
+      names_all_writers(owners[done], after, lines[done].worker, done)
+    }
+  } by {
+    writers_stay_named(owners[done], before, after, lines[done].worker, done, at)
+  }
 }
 
 proof fn finishers_stay_named(
