@@ -28,9 +28,12 @@ guesses against the real runner.
 - A marker has to begin its line, after any tag and indent. It's a message if it's indented further
   than its name's depth, or if it's a finishing marker with no duration.
 - A finishing marker that fits no open attempt, or several, finishes none of them. It's listed as an
-  attempt of its own, an "unmatched marker".
-- When a test ends, its open subtests are interrupted. A parent's result is its own marker's, whatever
-  its subtests did.
+  attempt of its own, an "unmatched marker". The attempts that it fits may be over, so from then on
+  their parents can own messages too.
+- A subtest belongs to a parent only if just one open attempt could have started it. It takes that
+  parent's worker if it names none, but a parent never takes its subtest's.
+- When a test ends, the open subtests that belong to it are interrupted. A parent's result is its own
+  marker's, whatever its subtests did.
 - A failed or interrupted test only becomes "passed on retry" by a retry of it, or of a parent that
   runs it again. The retry has to pass, and every attempt that went wrong has to be over by its
   marker. A plain second run that passes, or a retry that's skipped, changes nothing.

@@ -61,21 +61,43 @@ Any line may begin with a worker's tag, such as `[w2] `.
 
 ## How it's checked
 Proved, for every report:
-- An attempt only passes by a PASS marker with its name, from no other worker, and no marker finishes
-  two attempts. A test is `passed` only if an attempt passed and none failed or was interrupted.
-- Every FAIL marker stays on record as a failed attempt of its test, whatever follows. The test is
-  `passed on retry` only if a retry passed, and the run's status is 0 only if every test is `passed`
-  or `skipped`.
-- The lines make up the report byte for byte, and each is put in exactly one section, under its owners.
-- A message's owners include every test that was open and not on another worker, unless it had a
-  subtest open. They include no test that wasn't open.
-- Each crash lists every attempt that was open, could have been on that worker, and never finished.
+- **Markers.** The lines make up the report byte for byte, split at each LF. A line is read as a tag,
+  a start, a result or a crash just when it fits the grammar in
+  [src/report_rules.stet](src/report_rules.stet).
+- **Attempts.** Each start marker begins one attempt, which owns that line. An attempt is only
+  finished by a marker with its name, from no other worker, that fits no other open attempt. Any
+  other finishing marker is kept as an attempt of its own. An attempt is cut off by a crash of its
+  worker or the runner, a new start of its test or its parent's end, and by nothing else.
+- **Owners.** A message or a crash line is given to exactly the attempts that were open, not on
+  another worker and not waiting for a subtest. A finishing marker is given to those that it fits,
+  and to its own attempt if it's unmatched.
+- **Crashes.** Each is listed once, with exactly the attempts that were open, could have been on that
+  worker, and never finished.
+- **Verdicts.** A test is `passed` only if an attempt passed and none failed or was interrupted. It's
+  `passed on retry` only if every attempt that went wrong was over by the marker of a retry that
+  passed. Every FAIL marker stays on record as a failed attempt of its test.
+- **Exit codes,** without `--compare`. A report with a FAIL marker, a crash, or a start that has no
+  finishing marker of its own never gives 0. One whose tests all finished, with no failure, retry or
+  crash, does, if any began. 3 means that nothing crashed, and that each FAIL marker is followed by
+  a retry and a pass. If the report can't be read or the output written, the code is 2.
+- **The text** that's printed has one numbered row for each line, with its bytes, and nothing else
+  that begins like a row.
+- **The JSON** that's printed reads back with each line once, in order, with its bytes and owners,
+  and with every verdict, outcome and crash.
 
-Only tested: recognizing tags and markers, who owns a start or finishing marker's line, which worker
-a subtest inherits, when an attempt counts as cut off, which verdict wins when several fit, printing
-the text and the JSON, and all of the Go code. So is the match with the old reader, on sequential
-runs that are simulated and reported by the Go writer. Simulated parallel runs, with tags dropped at
-random, check the owners and outcomes against what really happened.
+The proofs start at the bytes that were read, and end at the bytes given to standard output. They
+cover runs that end, so not running out of memory or a panic, and they take the format and the
+guesses in NOTES.md as right.
+
+Only tested:
+- The rest of the text: the summary, the headings, which heading a row is under, and "may also have
+  written". The summary and the headings are checked on generated reports.
+- The rest of the JSON: names, and an attempt's fields other than its outcome.
+- The options, and which file is read.
+- `--compare`, and all of the Go code.
+- The match with the old reader, on sequential runs that are simulated and reported by the Go writer.
+- That the rules fit what a runner does. Simulated parallel runs, with tags dropped at random, check
+  the owners, outcomes and verdicts against what really happened.
 
 The report is held in memory. A million lines from 16 workers take under a second and about 400 MB,
 or 700 MB as JSON. Time, memory and output grow with the number of tests that are open at once,
