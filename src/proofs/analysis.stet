@@ -25,9 +25,6 @@ proof fn failure_is_kept(analysis: Analysis, at: Int) {
 
   attempts = analysis.history.attempts
   if analysis.lines[at].event is :finish(name, :failed) {
-    prove attempts.find_where(
-      attempt => attempt.name == name and attempt.ending == :finished(:failed, at)
-    ) is not none
     if attempts.find_where(
       attempt => attempt.name == name and attempt.ending == :finished(:failed, at)
     ) is some(id) and analysis.tests.first_where(each => each.name == name) is some(each) {

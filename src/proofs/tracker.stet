@@ -90,19 +90,6 @@ proof fn doubts_stay_right(before: [Attempt], after: [Attempt], lines: [Line], a
   claim doubts_are_right(after, lines, at + 1)
 }
 
-proof fn waiting_stay_out(
-  owners: [AttemptId],
-  before: [Attempt],
-  after: [Attempt],
-  lines: [Line],
-  line: Int,
-  at: Int,
-) {
-  require keeps_the_past(before, after, at) and line <= at
-  require leaves_out_the_waiting(owners, before, lines, line)
-  claim leaves_out_the_waiting(owners, after, lines, line)
-}
-
 proof fn parent_stays(
   child: Attempt,
   worker: Worker?,
@@ -118,19 +105,7 @@ proof fn parent_stays(
 proof fn beginnings_stay(before: [Attempt], after: [Attempt], lines: [Line], at: Int) {
   require keeps_the_past(before, after, at) and every attempt in before { is_before(attempt, at) }
   require every_attempt_has_a_marker(before, lines)
-  claim every id in 0..before.size {
-    is_begun_by(after[id], lines[before[id].first_line], after)
-  } by {
-    beginning_stays(id, lines[before[id].first_line], before, after, at)
-  }
-}
-
-proof fn beginning_stays(id: Int, line: Line, before: [Attempt], after: [Attempt], at: Int) {
-  require keeps_the_past(before, after, at)
-    and 0 <= id < before.size
-    and before[id].first_line <= at
-  require is_begun_by(before[id], line, before)
-  claim is_begun_by(after[id], line, after)
+  claim every id in 0..before.size { is_begun_by(after[id], lines[before[id].first_line], after) }
 }
 
 // What was true of the owners before line `at` was read is still true after it.
@@ -154,51 +129,18 @@ proof fn owners_stay_right(
     if lines[done].event is :finish(_, _) {
       names_all_finishers(owners[done], after, lines[done], done)
     }
-  } by {
-    finishers_stay_named(owners[done], before, after, lines[done], done, at)
   }
 
   claim every done in 0..=at {
     if lines[done].event is :message | :crash {
       leaves_out_the_waiting(owners[done], after, lines, done)
     }
-  } by {
-    waiting_stay_out(owners[done], before, after, lines, done, at)
   }
 
   claim every done in 0..=at {
     if lines[done].event is :message | :crash {
       names_all_writers(owners[done], after, lines[done].worker, done)
     }
-  } by {
-    writers_stay_named(owners[done], before, after, lines[done].worker, done, at)
-  }
-}
-
-proof fn finishers_stay_named(
-  owners: [AttemptId],
-  before: [Attempt],
-  after: [Attempt],
-  marker: Line,
-  line: Int,
-  at: Int,
-) {
-  require keeps_the_past(before, after, at) and line < at
-  require names_all_finishers(owners, before, marker, line)
-  claim names_all_finishers(owners, after, marker, line)
-}
-
-proof fn writers_stay_named(
-  owners: [AttemptId],
-  before: [Attempt],
-  after: [Attempt],
-  worker: Worker?,
-  line: Int,
-  at: Int,
-) {
-  require keeps_the_past(before, after, at) and line <= at
-  claim if names_all_writers(owners, before, worker, line) {
-    names_all_writers(owners, after, worker, line)
   }
 }
 

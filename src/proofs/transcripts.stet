@@ -19,8 +19,6 @@ proof fn line_is_counted_once(all: [Section], owners: [List<AttemptId>], at: Int
     line_is_counted_once(all[..all.size - 1], owners, at)
     prove in_order(all) == in_order(all[..all.size - 1]) + last.lines
     picked = range_list(0, owners.size).filter(each => owners[each] == last.owners)
-    prove last.lines.map(each => Int(each)) == picked
-    prove picked.all_distinct(each => each)
     prove picked.has(at) == (0 <= at < owners.size and last.owners == owners[at])
     prove picked.count_of(at) <= 1
   }
