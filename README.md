@@ -79,7 +79,7 @@ Proved, for every report:
 - **Exit codes,** without `--compare`. A report with a FAIL marker, a crash, or a start that has no
   finishing marker of its own never gives 0. One whose tests all finished, with no failure, retry or
   crash, does, if any began. 3 means that nothing crashed, and that each FAIL marker is followed by
-  a retry and a pass. If the report can't be read or the output written, the code is 2.
+  a retry and a pass.
 - **The text** that's printed has one numbered row for each line, with its bytes, and nothing else
   that begins like a row.
 - **The JSON** that's printed reads back with each line once, in order, with its bytes and owners,
@@ -93,7 +93,7 @@ Only tested:
 - The rest of the text: the summary, the headings, which heading a row is under, and "may also have
   written". The summary and the headings are checked on generated reports.
 - The rest of the JSON: names, and an attempt's fields other than its outcome.
-- The options, and which file is read.
+- The options, which file is read, and that each kind of trouble with them or the output gives 2.
 - `--compare`, and all of the Go code.
 - The match with the old reader, on sequential runs that are simulated and reported by the Go writer.
 - That the rules fit what a runner does. Simulated parallel runs, with tags dropped at random, check
