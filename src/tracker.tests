@@ -85,6 +85,20 @@ test "a subtest that may be over still ends with its parent" {
   expect run.owners[7] == [5] and run.crashes[0].victims == [5]
 }
 
+test "a parent that starts another subtest may no longer be waiting for the first" {
+  run = history_of([
+    "=== RUN   A",
+    "    === RUN   A/x",
+    "working...    --- PASS: A/x (0.0s)",
+    "    === RUN   A/y",
+    "message",
+    "    --- PASS: A/y (0.0s)",
+    "    want 5, got 6",
+    "--- FAIL: A (0.0s)",
+  ])
+  expect run.owners[4] == [1, 2] and run.owners[6] == [0, 1]
+}
+
 test "a worker's crash interrupts its tests and no others" {
   run = history_of([
     "[w1] === RUN   A",
