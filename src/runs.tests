@@ -103,11 +103,13 @@ fn simulate_run(seed: u64, workers: Size, tags: Tags) -> Run {
   run
 }
 
-fn Run.report(self) -> Text {
+// A garbled line follows output that had no newline, so any marker on it is lost.
+fn Run.report(self, garbled: [Size] = []) -> Text {
   written = OldWriter.write(@lines.map(line => copy line.step)).utf8_lossy()
   var text = ""
   for at, line in written.lines() {
     tag = "[w{@lines[at].step.worker else panic("every step has a worker")}] "
+    if garbled.has(at) { text += "working..." }
     text += "{if @lines[at].is_tagged { line } else { line.trim_prefix(tag) }}\n"
   }
 
@@ -147,6 +149,26 @@ test "whichever tags are lost, a line's writer and a crash's victims are named" 
   for crash in history.crashes {
     named = first_lines(history, crash.victims + crash.suspects)
     expect run.lines[crash.line].killed.all(at => named.has(at))
+  }
+}
+
+test "a lost finishing marker only hides a writer until its worker's next marker" (seed: u64) {
+  run = simulate_run(seed, each(1, 3), each(Tags.kept, Tags.some_lost))
+  var rng = random.new(~seed), garbled = List<Size>()
+  for at, line in run.lines {
+    if line.step.action is :finish(_) and rng.below(3) == 0 { garbled.push(at) }
+  }
+
+  history = tracker.track(report.parse(run.report(garbled)))
+  for at, line in run.lines {
+    writer = line.writer else continue
+    last_marker = run.lines[..at].find_last_where(
+      other => other.step.worker == line.step.worker
+        and other.step.action is not :log(_) | :print(_)
+    )
+    is_message = line.step.action is :log(_) | :print(_) | :crash or garbled.has(at)
+    if is_message and last_marker is some(marker) and garbled.has(marker) { continue }
+    expect first_lines(history, history.owners[at]).has(writer)
   }
 }
 
