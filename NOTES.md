@@ -30,6 +30,8 @@ guesses against the real runner.
 - A finishing marker that fits no open attempt, or several, finishes none of them. It's listed as an
   attempt of its own, an "unmatched marker". The attempts that it fits may be over, so from then on
   their parents can own messages too.
+- Once another subtest of the same parent starts, an earlier one may be over without a marker. It
+  stays a possible owner, but no longer keeps its parent from being one too.
 - A subtest belongs to a parent only if just one open attempt could have started it. It takes that
   parent's worker if it names none, but a parent never takes its subtest's.
 - When a test ends, the open subtests that belong to it are interrupted. A parent's result is its own

@@ -19,7 +19,7 @@ pub data Attempt {
   start: Start,
   first_line: Size,
   parent: AttemptId? = none,  // The attempt that it's known to be a subtest of.
-  may_be_over: Bool = false,  // A finishing marker fitted both it and another attempt.
+  may_be_over: Bool = false,  // An unmatched marker fitted it, or a sibling began after it.
   retry_line: Size? = none,   // Its own retry marker, or else that of the retry it's within.
   ending: Ending = :open,
 }

@@ -163,6 +163,19 @@ fn Tracker.parent_for(self, name: Name, worker: Worker?) -> AttemptId? {
   parent
 }
 
+// Returns the open subtests that have the same parent as this name.
+fn Tracker.open_siblings(self, name: Name, worker: Worker?) -> List<AttemptId> {
+  claim every id: AttemptId {
+    result.has(id) == (@open.has(id) and is_sibling(@attempts[id], name, worker))
+  }
+
+  parent = report.parent_name(name) else return []
+  @open.filter(
+    id => could_be_same(@attempts[id].worker, worker)
+      and report.parent_name(@attempts[id].name) == parent
+  )
+}
+
 fn Tracker.start(edit self, name: Name, worker: Worker?, start: Start, at: Size) -> AttemptId {
   proved require every attempt in @attempts { is_before(attempt, at) }
   proved require start is :run | :retry
@@ -191,6 +204,9 @@ fn Tracker.start(edit self, name: Name, worker: Worker?, start: Start, at: Size)
   prove has_right_parent(attempt, worker, @attempts)
   @end(@open_named(name, attempt.worker), :cut_off(:restart, at), at)
   prove if attempt.parent is some(parent) { @attempts[parent].ending is :open }
+
+  // A parent that starts a subtest wasn't waiting, so its earlier ones may have gone silent.
+  @doubt(@open_siblings(name, worker))
   id = @attempts.size
   @attempts.push(attempt)
   @open.push(id)
@@ -247,17 +263,7 @@ fn Tracker.finish(
   // The marker fits no open attempt, or several. Guessing could pass a test that never finished,
   // and ignoring it could hide a failure, so it's recorded as an attempt of its own. Any of the
   // candidates may be over now, in which case its parent can write again.
-  for done, id in candidates {
-    invariant @attempts.size == old @attempts.size and every k, attempt in @attempts {
-      attempt == Attempt {
-        ..(old @attempts)[k],
-        may_be_over: (old @attempts)[k].may_be_over or candidates[..done].has(k),
-      }
-    }
-
-    @attempts[id].may_be_over = true
-  }
-
+  @doubt(candidates)
   prove if candidates.size > 1 {
     candidates[0] != candidates[1]
       and candidates.has(candidates[0])
@@ -295,6 +301,19 @@ fn Tracker.crash(edit self, worker: Worker?, at: Size) -> List<AttemptId> {
   @end(victims, :cut_off(:crash, at), at)
   @crashes.push(Crash { line: at, worker, victims, suspects })
   owners
+}
+
+// Notes that these attempts may be over, though they stay open.
+fn Tracker.doubt(edit self, ids: [AttemptId]) {
+  proved require every id in ids { id < @attempts.size }
+  claim @open == old @open and @crashes == old @crashes
+  claim are_doubted(ids, old @attempts, @attempts)
+
+  for done, id in ids {
+    invariant are_doubted(ids[..done], old @attempts, @attempts)
+
+    @attempts[id].may_be_over = true
+  }
 }
 
 // Ends these attempts, and cuts off their subtests.

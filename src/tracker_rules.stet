@@ -320,7 +320,19 @@ spec fn leaves_out_the_waiting(
 
 spec fn may_have_finished(attempt: Attempt, lines: [Line], at: Int) -> Bool {
   any earlier, line in lines {
-    attempt.first_line < earlier < at and could_finish(line, attempt)
+    attempt.first_line < earlier < at and casts_doubt(line, attempt)
+  }
+}
+
+// The line could be the attempt's finishing marker, or its parent going on to another subtest.
+spec fn casts_doubt(line: Line, attempt: Attempt) -> Bool {
+  could_finish(line, attempt)
+    or (line.event is :run(name) | :retry(name) and is_sibling(attempt, name, line.worker))
+}
+
+spec fn is_sibling(attempt: Attempt, name: Name, worker: Worker?) -> Bool {
+  not are_different(attempt.worker, worker) and any parent: Name {
+    report.is_parent_name(parent, attempt.name) and report.is_parent_name(parent, name)
   }
 }
 

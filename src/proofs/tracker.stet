@@ -78,8 +78,14 @@ spec fn notes_doubts(before: [Attempt], after: [Attempt], line: Line) -> Bool {
   every id, attempt in after {
     if attempt.ending is :open {
       attempt.may_be_over
-        == (id < before.size and (before[id].may_be_over or could_finish(line, attempt)))
+        == (id < before.size and (before[id].may_be_over or casts_doubt(line, attempt)))
     }
+  }
+}
+
+spec fn are_doubted(ids: [AttemptId], before: [Attempt], after: [Attempt]) -> Bool {
+  after.size == before.size and every id, attempt in after {
+    attempt == Attempt { ..before[id], may_be_over: before[id].may_be_over or ids.has(id) }
   }
 }
 
