@@ -131,3 +131,25 @@ test "a test on an unknown worker is suspected of each crash, unless it finishes
   expect run.crashes.size == 2
   expect run.crashes.all(crash => crash.victims.is_empty() and crash.suspects == [0])
 }
+
+test "a crashed worker's marker doesn't finish a test that began before the crash" {
+  run = history_of([
+    "=== RUN   A",
+    "[w1] !!! CRASH: killed",
+    "working...[w1] === RETRY A",
+    "[w1] --- PASS: A (0.0s)",
+  ])
+  expect run.endings() == [:open, :finished(:passed, 3)]
+  expect run.crashes[0].suspects == [0] and run.owners[3] == [0, 1]
+}
+
+test "a test can finish on a worker that didn't crash while it ran" {
+  run = history_of([
+    "[w1] !!! CRASH: killed",
+    "=== RUN   A",
+    "[w2] !!! CRASH: killed",
+    "[w1] --- PASS: A (0.0s)",
+  ])
+  expect run.endings() == [:finished(:passed, 3)]
+  expect run.crashes.all(crash => crash.suspects.is_empty())
+}
