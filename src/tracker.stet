@@ -24,6 +24,7 @@ pub fn track(lines: [Line]) -> History {
   claim every_attempt_has_a_marker(result.attempts, lines)
   claim every_start_is_owned(result.owners, result.attempts, lines, lines.size)
   claim only_own_markers_finish(result.attempts, lines)
+  claim no_attempt_survives_its_worker(result.attempts, lines)
   claim every_cut_off_has_a_cause(result.attempts, lines)
   claim no_attempt_lingers(result.attempts)
   claim no_marker_is_shared(result.attempts)
@@ -43,6 +44,7 @@ pub fn track(lines: [Line]) -> History {
     invariant every_attempt_has_a_marker(tracker.attempts, lines)
     invariant every_start_is_owned(owners, tracker.attempts, lines, at)
     invariant only_own_markers_finish(tracker.attempts, lines)
+    invariant no_attempt_survives_its_worker(tracker.attempts, lines)
     invariant every_cut_off_has_a_cause(tracker.attempts, lines)
     invariant no_attempt_lingers(tracker.attempts)
     invariant no_marker_is_shared(tracker.attempts)

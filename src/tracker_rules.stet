@@ -35,6 +35,19 @@ pub spec fn only_own_markers_finish(attempts: [Attempt], lines: [Line]) -> Bool 
   }
 }
 
+// Any crash between an attempt's start and its finishing marker was a worker's that neither names.
+spec fn no_attempt_survives_its_worker(attempts: [Attempt], lines: [Line]) -> Bool {
+  every attempt in attempts {
+    if attempt.ending is :finished(_, end) {
+      end < lines.size and every at in attempt.first_line..end {
+        if lines[at].event is :crash {
+          not is_surely_on(attempt, lines[at].worker) and lines[at].worker != lines[end].worker
+        }
+      }
+    }
+  }
+}
+
 // An attempt is only cut off by what its ending says. Otherwise the rules about open attempts could
 // be met by dropping some.
 spec fn every_cut_off_has_a_cause(attempts: [Attempt], lines: [Line]) -> Bool {
