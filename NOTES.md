@@ -27,9 +27,10 @@ guesses against the real runner.
 ## Other rules
 - A marker has to begin its line, after any tag and indent. It's a message if it's indented further
   than its name's depth, or if it's a finishing marker with no duration.
-- A finishing marker that fits no open attempt, or several, finishes none of them. It's listed as an
-  attempt of its own, an "unmatched marker". The attempts that it fits may be over, so from then on
-  their parents can own messages too.
+- A finishing marker that fits no open attempt, or several, finishes none of them. Nor does it finish
+  one that began before a crash of the marker's worker. It's listed as an attempt of its own, an
+  "unmatched marker". The attempts that it fits may be over, so from then on their parents can own
+  messages too.
 - Once another subtest of the same parent starts, an earlier one may be over without a marker. It
   stays a possible owner, but no longer keeps its parent from being one too.
 - A subtest belongs to a parent only if just one open attempt could have started it. It takes that

@@ -8,6 +8,7 @@ type Tracker {
   attempts: List<Attempt> = [],
   open: List<AttemptId> = [],  // Ascending, so a parent comes before its subtests.
   crashes: List<Crash> = [],
+  last_crashes: Map<Worker?, Size> = Map(),  // The line of each worker's latest crash.
 }
   claim every id in @open { id < @attempts.size }
   claim is_ascending(@open)
@@ -55,11 +56,17 @@ pub fn track(lines: [Line]) -> History {
     invariant doubts_are_right(tracker.attempts, lines, at)
     invariant waiting_parents_are_left_out(owners, tracker.attempts, lines, at)
     invariant every_crash_is_reported(tracker.crashes, tracker.attempts, lines, at)
+    invariant every worker: Worker? {
+      tracker.last_crashes.get(worker) == last_crash(worker, lines, at)
+    }
+
     invariant are_crash_lines(tracker.crashes, lines, at)
     invariant every crash in tracker.crashes { names_only_the_open(crash, tracker.attempts) }
 
     spec before = tracker.attempts
+    proof open_attempts_had_no_crash(before, tracker.crashes, lines, at)
     owners.push(tracker.follow(line, at))
+    proof no_survivor_finishes(owners[at], before, tracker.attempts, lines, at)
     proof beginnings_stay(before, tracker.attempts, lines, at)
     proof causes_stay(before, tracker.attempts, lines, at)
     proof nothing_starts_to_linger(before, tracker.attempts, line, at)
@@ -77,6 +84,8 @@ pub fn track(lines: [Line]) -> History {
 
 // A suspect that went on to finish must have been on another worker.
 fn without_survivors(crash: Crash, attempts: [Attempt]) -> Crash {
+  claim if is_ascending(crash.suspects) { is_ascending(result.suspects) }
+
   Crash {
     ..crash,
     suspects: crash.suspects.filter(id => attempts[id].ending is not :finished(_, _)),
@@ -99,7 +108,19 @@ fn Tracker.follow(edit self, line: Line, at: Size) -> List<AttemptId> {
   claim notes_doubts(old @attempts, @attempts, line)
   claim cuts_off_rightly(old @attempts, @attempts, line, at)
   claim is_ascending(result)
-  claim if line.event is :finish(_, _) { names_all_finishers(result, @attempts, line, at) }
+  claim if line.event is :finish(_, _) {
+    names_all_finishers(result, @attempts, line, at, (old @last_crashes).get(line.worker))
+  }
+
+  claim every worker: Worker? {
+    @last_crashes.get(worker)
+      == if line.event is :crash and line.worker == worker {
+        at
+      } else {
+        (old @last_crashes).get(worker)
+      }
+  }
+
   claim if line.event is :message | :crash {
     names_all_writers(result, old @attempts, line.worker, at)
       and are_open_writers(result, old @attempts, line.worker)
@@ -219,6 +240,10 @@ fn Tracker.start(edit self, name: Name, worker: Worker?, start: Start, at: Size)
   id
 }
 
+fn Tracker.has_crashed_since(self, worker: Worker?, line: Size) -> Bool {
+  @last_crashes.get(worker) is some(crashed_at) and line < crashed_at
+}
+
 // Returns the marker's possible owners.
 fn Tracker.finish(
   edit self,
@@ -232,7 +257,7 @@ fn Tracker.finish(
   claim is_ascending(result)
   claim every line: Line {
     if line.worker == worker and line.event == :finish(name, finish) {
-      names_all_finishers(result, @attempts, line, at)
+      names_all_finishers(result, @attempts, line, at, @last_crashes.get(worker))
         and notes_doubts(old @attempts, @attempts, line)
         and cuts_off_rightly(old @attempts, @attempts, line, at)
     }
@@ -257,14 +282,15 @@ fn Tracker.finish(
     }
 
   candidates = @open_named(name, worker)
-  if candidates.size == 1 {
+  if candidates is [id] and not @has_crashed_since(worker, @attempts[id].first_line) {
     @end(candidates, :finished(finish, at), at)
     return candidates
   }
 
-  // The marker fits no open attempt, or several. Guessing could pass a test that never finished,
-  // and ignoring it could hide a failure, so it's recorded as an attempt of its own. Any of the
-  // candidates may be over now, in which case its parent can write again.
+  // The marker fits no open attempt, or several, or one that its worker's crash would have killed.
+  // Guessing could pass a test that never finished, and ignoring it could hide a failure, so it's
+  // recorded as an attempt of its own. Any of the candidates may be over now, in which case its
+  // parent can write again.
   @doubt(candidates)
   prove if candidates.size > 1 {
     candidates[0] != candidates[1]
@@ -291,6 +317,10 @@ fn Tracker.crash(edit self, worker: Worker?, at: Size) -> List<AttemptId> {
   claim every id, attempt in @attempts { attempt.may_be_over == (old @attempts)[id].may_be_over }
   claim are_open_writers(result, old @attempts, worker) and is_ascending(result)
   claim adds_crash(old self, self, worker, at)
+  claim every other: Worker? {
+    @last_crashes.get(other) == if other == worker { at } else { (old @last_crashes).get(other) }
+  }
+
   claim every line: Line {
     if line.worker == worker and line.event is :crash {
       cuts_off_rightly(old @attempts, @attempts, line, at)
@@ -302,6 +332,7 @@ fn Tracker.crash(edit self, worker: Worker?, at: Size) -> List<AttemptId> {
   suspects = @open.filter(id => worker is not none and @attempts[id].worker is none)
   @end(victims, :cut_off(:crash, at), at)
   @crashes.push(Crash { line: at, worker, victims, suspects })
+  @last_crashes[worker] = at
   owners
 }
 

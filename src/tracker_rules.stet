@@ -37,9 +37,10 @@ pub spec fn only_own_markers_finish(attempts: [Attempt], lines: [Line]) -> Bool 
 
 // Any crash between an attempt's start and its finishing marker was a worker's that neither names.
 spec fn no_attempt_survives_its_worker(attempts: [Attempt], lines: [Line]) -> Bool {
+  opaque
   every attempt in attempts {
     if attempt.ending is :finished(_, end) {
-      end < lines.size and every at in attempt.first_line..end {
+      end < lines.size and every at in attempt.first_line + 1..end {
         if lines[at].event is :crash {
           not is_surely_on(attempt, lines[at].worker) and lines[at].worker != lines[end].worker
         }
@@ -99,7 +100,15 @@ spec fn every_result_is_owned(
   count: Int,
 ) -> Bool {
   owners.size == count and count <= lines.size and every at in 0..count {
-    if lines[at].event is :finish(_, _) { names_all_finishers(owners[at], attempts, lines[at], at) }
+    if lines[at].event is :finish(_, _) {
+      names_all_finishers(
+        owners[at],
+        attempts,
+        lines[at],
+        at,
+        last_crash(lines[at].worker, lines, at),
+      )
+    }
   }
 }
 
@@ -272,15 +281,34 @@ spec fn was_open_on(attempt: Attempt, worker: Worker?, at: Int) -> Bool {
 }
 
 // A finishing marker's owners are the attempts that it fits, and any that it begins by being
-// unmatched. It finishes an attempt that it fits just when it fits no other.
-spec fn names_all_finishers(owners: [AttemptId], attempts: [Attempt], line: Line, at: Int) -> Bool {
+// unmatched. It finishes an attempt that it fits just when it fits no other, and the marker's
+// worker hasn't crashed since that attempt began.
+spec fn names_all_finishers(
+  owners: [AttemptId],
+  attempts: [Attempt],
+  line: Line,
+  at: Int,
+  crashed_at: Int?,
+) -> Bool {
   opaque
   (every id in owners { id < attempts.size }) and every id, attempt in attempts {
     owners.has(id) == (fits(line, at, attempt) or attempt.first_line == at)
       and if fits(line, at, attempt) {
         is_finished_by(attempt, line, at)
-          == every other in 0..attempts.size { other == id or not fits(line, at, attempts[other]) }
+          == (not (crashed_at is some(crash) and attempt.first_line < crash)
+            and every other in 0..attempts.size {
+              other == id or not fits(line, at, attempts[other])
+            })
       }
+  }
+}
+
+// The worker's latest crash before line `at`.
+spec fn last_crash(worker: Worker?, lines: [Line], at: Int) -> Int? {
+  if 0 <= at <= lines.size {
+    lines[..at].find_last_where(line => line.event is :crash and line.worker == worker)
+  } else {
+    none
   }
 }
 

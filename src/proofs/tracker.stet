@@ -125,7 +125,13 @@ proof fn owners_stay_right(
   require keeps_the_past(before, after, at) and 0 <= at < lines.size and owners.size == at + 1
   require every done in 0..at {
     if lines[done].event is :finish(_, _) {
-      names_all_finishers(owners[done], before, lines[done], done)
+      names_all_finishers(
+        owners[done],
+        before,
+        lines[done],
+        done,
+        last_crash(lines[done].worker, lines, done),
+      )
     }
   }
 
@@ -133,7 +139,13 @@ proof fn owners_stay_right(
   require waiting_parents_are_left_out(owners, before, lines, at + 1)
   claim every done in 0..at {
     if lines[done].event is :finish(_, _) {
-      names_all_finishers(owners[done], after, lines[done], done)
+      names_all_finishers(
+        owners[done],
+        after,
+        lines[done],
+        done,
+        last_crash(lines[done].worker, lines, done),
+      )
     }
   }
 
@@ -161,6 +173,42 @@ spec fn adds_crash(before: Tracker, after: Tracker, worker: Worker?, at: Int) ->
         crash.victims.has(id) or crash.suspects.has(id)
       }
     }
+}
+
+spec fn no_open_attempt_crashed(attempts: [Attempt], lines: [Line], count: Int) -> Bool {
+  opaque
+  count <= lines.size and every attempt in attempts {
+    if attempt.ending is :open {
+      every at in attempt.first_line + 1..count {
+        if lines[at].event is :crash { not is_surely_on(attempt, lines[at].worker) }
+      }
+    }
+  }
+}
+
+proof fn open_attempts_had_no_crash(attempts: [Attempt], crashes: [Crash], lines: [Line], at: Int) {
+  require every_crash_is_reported(crashes, attempts, lines, at)
+    and are_crash_lines(crashes, lines, at)
+  require every crash in crashes { names_only_the_open(crash, attempts) }
+  claim no_open_attempt_crashed(attempts, lines, at)
+}
+
+proof fn no_survivor_finishes(
+  owners: [AttemptId],
+  before: [Attempt],
+  after: [Attempt],
+  lines: [Line],
+  at: Int,
+) {
+  require 0 <= at < lines.size and every attempt in before { is_before(attempt, at) }
+  require keeps_the_past(before, after, at) and only_own_markers_finish(after, lines)
+  require if lines[at].event is :finish(_, _) {
+    names_all_finishers(owners, after, lines[at], at, last_crash(lines[at].worker, lines, at))
+  }
+
+  require no_open_attempt_crashed(before, lines, at)
+    and no_attempt_survives_its_worker(before, lines)
+  claim no_attempt_survives_its_worker(after, lines)
 }
 
 // A chosen attempt gets this ending. Any other is left alone, or cut off with its parent.
