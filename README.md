@@ -77,10 +77,10 @@ Proved, for every report:
 - **Verdicts.** A test is `passed` only if an attempt passed and none failed or was interrupted. It's
   `passed on retry` only if every attempt that went wrong was over by the marker of a retry that
   passed. Every FAIL marker stays on record as a failed attempt of its test.
-- **Exit codes,** without `--compare`. A report with a FAIL marker, a crash, or a start that has no
-  finishing marker of its own never gives 0. One whose tests all finished, with no failure, retry or
-  crash, does, if any began. 3 means that nothing crashed, and that each FAIL marker is followed by
-  a retry and a pass.
+- **Exit codes,** without `--compare`. The verdicts and the crash lines give 0, 1 or 3 just as the
+  table says. A report with a FAIL marker, a crash, or a start that has no finishing marker of its
+  own never gives 0. One whose tests all finished, with no failure, retry or crash, does, if any
+  began. With 3, each FAIL marker is followed by a retry and a pass.
 - **The text** that's printed has one numbered row for each line, with its bytes, and nothing else
   that begins like a row.
 - **The JSON** that's printed reads back with each line once, in order, with its bytes and owners,

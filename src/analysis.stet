@@ -39,6 +39,10 @@ pub fn analyze(input: [u8]) -> Analysis {
     }
   }
 
+  // It exits with 1 just when there's a crash, a test that's still failing, or no test. Otherwise
+  // it's 3 if a test needed a retry, and 0 if none did.
+  claim result.status.exit_code == exit_code_for(result.lines, result.tests)
+
   claim if is_clean_run(result.lines, result.history.attempts) { result.status.exit_code == 0 }
 
   lines = report.parse(input)
@@ -60,6 +64,12 @@ pub fn analyze(input: [u8]) -> Analysis {
   }
 
   analysis
+}
+
+spec fn exit_code_for(lines: [Line], tests: [Test]) -> Int {
+  if tests.size == 0 or any line in lines { line.event is :crash } { return 1 }
+  if any each in tests { each.verdict is :failed | :interrupted } { return 1 }
+  if any each in tests { each.verdict is :passed_on_retry } { 3 } else { 0 }
 }
 
 spec fn finishes(line: Line, name: Name, finish: Finish) -> Bool {

@@ -25,6 +25,8 @@ test "each exit code" with scenarios {
     expect run_command("", input: passing).exit_code == 0
     expect run_command("", input: passing + "[w1] !!! CRASH: idle\n").exit_code == 1
     expect run_command("", input: flaky).exit_code == 3
+    expect run_command("", input: "[w2] === RUN   B\n=== RETRY A\n--- PASS: A (0.0s)\n").exit_code
+      == 1
     late = "[w1] === RUN   A\n[w2] === RETRY A\n[w2] --- PASS: A (0.0s)\n[w1] --- FAIL: A (0.0s)\n"
     expect run_command("", input: late).exit_code == 1
     expect run_command("") == CommandResult { exit_code: 1, stdout: "No tests\n" }
