@@ -92,7 +92,7 @@ guesses in NOTES.md as right.
 
 Only tested:
 - The rest of the text: the summary, the headings, which heading a row is under, and "may also have
-  written". The summary and the headings are checked on generated reports.
+  written". Each is checked on generated reports.
 - The rest of the JSON: names, and an attempt's fields other than its outcome.
 - The options, which file is read, and that each kind of trouble with them or the output gives 2.
 - `--compare`, and all of the Go code.

@@ -110,7 +110,16 @@ test "the summary gives each test's verdict and each crash's unfinished attempts
   for k, each in tests {
     (verdict, some(rest)) = blocks[0][1 + k].trim().cut_text("  ") else panic("no verdict")
     expect verdict == each.verdict.name.replace("_", " ")
-    expect rest.trim().cut(' ').0.bytes == each.name
+    (name, attempts) = rest.trim().cut(' ')
+    expect name.bytes == each.name
+
+    // However many attempts there were, a later one doesn't hide an earlier one's failure.
+    outcomes = each.attempts.map(id => history.attempts[id].outcome().name)
+    if attempts is some(listed) {
+      expect listed == "({outcomes.join(", then ")})"
+    } else {
+      expect outcomes.size == 1
+    }
   }
 
   for k, crash in history.crashes {
@@ -139,6 +148,55 @@ test "each row is under a heading that names its owners, and a lone owner's outc
     expect heading.starts_with("== Uncertain: ") == (owners.size > 1)
     if owners is [id] {
       expect heading.contains("): {history.attempts[id].outcome().name}")
+    }
+  }
+}
+
+test "the totals count each test under its verdict" (seed: u64) {
+  input = jumbled_report(seed)
+  tests = analysis.analyze(input).tests
+  text = output_for(input).utf8_lossy()
+  (total, some(counts)) = text.lines()[0].cut_text(": ") else {
+    expect tests.is_empty()
+    return
+  }
+
+  expect number_in(total.cut(' ').0) == tests.size
+  var counted = List<Text>()
+  for part in counts.split_text(", ") {
+    (count, some(verdict)) = part.cut(' ') else panic("no verdict")
+    counted.grow_by(number_in(count), verdict.replace(" ", "_"))
+  }
+
+  expect counted.sorted() == tests.map(each => "{each.verdict.name}").sorted()
+}
+
+// Reads a list such as "2, 5-7".
+fn numbers_in(text: Str) -> List<Int> {
+  text.split_text(", ").flat_map(range => {
+    (from, to) = range.cut('-')
+    first = number_in(from)
+    List.filled_by(number_in(to else from) - first + 1, k => first + k)
+  })
+}
+
+test "a transcript ends with the uncertain lines that its attempt may have written" (seed: u64) {
+  input = jumbled_report(seed)
+  history = analysis.analyze(input).history
+  text = output_for(input).utf8_lossy()
+  for block in text.split_text("\n\n").map(each => each.lines()) {
+    if not block[0].starts_with("== ") { continue }
+    [id] = history.owners[number_in(block[1].cut('|').0) - 1] else continue
+    var expected = List<Int>()
+    for at, owners in history.owners {
+      if owners.size > 1 and owners.has(id) { expected.push(at + 1) }
+    }
+
+    if block[block.size - 1].strip_prefix("It may also have written ") is some(note) {
+      (_, some(ranges)) = note.trim_suffix(".").cut(' ') else panic("no lines")
+      expect numbers_in(ranges) == expected
+    } else {
+      expect expected.is_empty()
     }
   }
 }
