@@ -47,6 +47,7 @@ exits with 0 if they agree and 1 if they don't. Otherwise the exit code is:
 | 1 | A test failed or was interrupted, something crashed, or there were no tests. |
 | 2 | An option was wrong, the report couldn't be read, or the output couldn't be written. |
 | 3 | Nothing is still failing, but a test needed a retry. |
+| 141 | The output went to a pipe that closed early, as with `head`. |
 
 ## The format
 Any line may begin with a worker's tag, such as `[w2] `.
@@ -94,7 +95,7 @@ Only tested:
 - The rest of the text: the summary, the headings, which heading a row is under, and "may also have
   written". Each is checked on generated reports.
 - The rest of the JSON: names, and an attempt's fields other than its outcome.
-- The options, which file is read, and that each kind of trouble with them or the output gives 2.
+- The options, which file is read, and exit codes 2 and 141.
 - `--compare`, and all of the Go code.
 - The match with the old reader, on sequential runs that are simulated and reported by the Go writer.
 - That the rules fit what a runner does. Simulated parallel runs, with tags dropped at random, check

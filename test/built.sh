@@ -36,6 +36,10 @@ generate 16 > parallel
 test "$(head -n 1 output)" = '100,000 tests: 100,000 passed'
 grep '^ *[0-9]* | ' output | sort -n | cut -d '|' -f 2- | cut -c 2- | cmp - parallel
 
+# A reader that stops early ends the program as it would any other, and not with a verdict's code.
+{ "$PROGRAM" parallel || echo $? > status; } | head -n 1 > /dev/null
+test "$(cat status)" = 141
+
 "$PROGRAM" --json parallel > output
 test "$(grep -o '"number":' output | wc -l)" -eq 1000000
 
