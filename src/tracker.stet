@@ -342,11 +342,7 @@ fn Tracker.doubt(edit self, ids: [AttemptId]) {
   claim @open == old @open and @crashes == old @crashes
   claim are_doubted(ids, old @attempts, @attempts)
 
-  for done, id in ids {
-    invariant are_doubted(ids[..done], old @attempts, @attempts)
-
-    @attempts[id].may_be_over = true
-  }
+  for id in ids { @attempts[id].may_be_over = true }
 }
 
 // Ends these attempts, and cuts off their subtests.
