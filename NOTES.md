@@ -4,14 +4,26 @@
 SPEC.md gives no grammar and no sample, so the format is the one that legacy/ writes. Check these
 guesses against the real runner.
 
+- **Does a marker always begin its line?** Taken as yes, as in the old reader. One that follows
+  output with no newline, a color code or a byte-order mark is a message. If that hides a test's
+  start, and the test never finishes or its result is hidden too, the run can exit with 0. So can a
+  report that's cut off between tests, since the format has no end marker.
 - **Can a test write while one of its subtests runs?** Taken as no: a subtest runs on its parent's
   worker, and the parent waits. The old reader assumes the same, and the two have to match.
 - **Can one test run twice at once?** Only if both starts name their workers, and the workers differ.
   Otherwise a second start means that the first attempt is over, and it counts as interrupted.
+- **Can two tests have the same name,** as in two packages? Taken as no. If both fail, one retry that
+  passes makes them "passed on retry".
+- **Does anything but its start show a test's worker?** Taken as no, not even a tag on its subtest or
+  on a message that only it could have written. So if an untagged test dies in a named worker's
+  crash, it's a possible owner of later lines, even where the old reader is right that it's over.
+- **Can a worker run two unrelated tests at once?** Taken as yes, so one that goes silent stays a
+  possible owner. If not, its worker's next start could end it, as in the old reader.
 - **Whose crash is a crash line that names no worker?** The whole runner's, as it was before there
   were workers. It interrupts every open test.
-- **Can a test print a marker?** What it logs is indented so that it can't be one. But the format has
-  no escapes, so a marker that it prints directly is taken as real.
+- **Can a test print a marker or a tag?** What it logs is indented so that it can't be one. But the
+  format has no escapes, so one that it prints directly is taken as real, and can pass another test.
+  If a worker tags all of its markers, untagged ones could be refused for a test whose start has a tag.
 - **Does a retry on one worker replace an attempt that has gone silent on another?** Taken as no,
   since that attempt may still be running and may yet fail. The test is "interrupted".
 - **Should a successful retry fail the build?** It has an exit code of its own, so CI can choose.
@@ -46,7 +58,7 @@ guesses against the real runner.
 - If a named worker crashes, a test whose worker is unknown stays open. It's listed under that crash
   unless it goes on to finish.
 - A run is sequential if each test ends before an unrelated one starts, by its marker or by a crash
-  that's known to be its worker's. If it just goes silent, the old reader takes it to be over, and
-  this one keeps it as a possible owner.
+  that's known to be its worker's, and no other worker writes in the meantime. If it just goes
+  silent, the old reader takes it to be over, and this one keeps it as a possible owner.
 - The text output keeps a line's bytes, including color codes, and adds a newline to a last line that
   has none. Headings replace a name's control characters, and both outputs replace its invalid UTF-8.

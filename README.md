@@ -99,8 +99,11 @@ Only tested:
 - `--compare`, and all of the Go code.
 - The match with the old reader, on sequential runs that are simulated and reported by the Go writer.
 - That the rules fit what a runner does. Simulated parallel runs, with tags dropped at random, check
-  the owners, outcomes and verdicts against what really happened.
+  the owners, outcomes and verdicts against what really happened, and the owners when finishing
+  markers are lost too.
 
 The report is held in memory. A million lines from 16 workers take under a second and about 400 MB,
-or 700 MB as JSON. Time, memory and output grow with the number of tests that are open at once,
-since an untagged line names them all.
+or 700 MB as JSON. Each line takes time for every test that's open, even if it has one owner: a
+million lines from 1,000 workers take 3 s, and 40,000 tests that are all open at once take 12 to 25 s.
+Memory and output grow too if lines are untagged, since each names them all. A test that goes silent,
+or is only suspected of a crash, stays open, and 400 of those among 40,000 tests made 400 MB of text.
