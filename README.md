@@ -66,8 +66,8 @@ Proved, for every report:
   a start, a result or a crash just when it fits the grammar in
   [src/report_rules.stet](src/report_rules.stet).
 - **Attempts.** Each start marker begins one attempt, which owns that line. An attempt is only
-  finished by a marker with its name, from no other worker, that fits no other open attempt, and
-  never after a crash of the runner or of a worker that either of its markers names. Any other
+  finished by a marker with its name, from no other worker, that fits no other open attempt. No
+  crash of the runner, or of a worker that either marker names, comes between the two. Any other
   finishing marker is kept as an attempt of its own. An attempt is cut off by a crash of its worker
   or the runner, a new start of its test or its parent's end, and by nothing else.
 - **Owners.** A message or a crash line is given to exactly the attempts that were open, not on
