@@ -52,3 +52,53 @@ test "--json has the same exit code, and doesn't go with --compare" with scenari
     expect run_command("--json --compare sample").exit_code == 2
   })
 }
+
+test "a byte order mark doesn't hide the first test" with scenarios {
+  input = """
+    \u{feff}=== RUN   A
+    === RUN   B
+    --- PASS: B (0.01s)
+
+    """
+  stdout = """
+    2 tests: 1 passed, 1 interrupted
+      interrupted      A
+      passed           B
+
+    == A (started at line 1): interrupted, with no finishing marker of its own
+    1 | \u{feff}=== RUN   A
+
+    == B (started at line 2): passed
+    2 | === RUN   B
+    3 | --- PASS: B (0.01s)
+
+    """
+  with_tool(() => {
+    expect run_command("", input: input) == CommandResult { exit_code: 1, stdout }
+  })
+}
+
+test "a byte order mark doesn't hide a tag, and a logged message may quote a marker"
+    with scenarios {
+  input = """
+    \u{feff}[w1] === RUN   A
+    [w1]     want --- FAIL: A (0.01s)
+    --- expected
+    [w1] --- PASS: A (0.01s)
+
+    """
+  stdout = """
+    1 test: 1 passed
+      passed           A
+
+    == A (started on w1 at line 1): passed
+    1 | \u{feff}[w1] === RUN   A
+    2 | [w1]     want --- FAIL: A (0.01s)
+    3 | --- expected
+    4 | [w1] --- PASS: A (0.01s)
+
+    """
+  with_tool(() => {
+    expect run_command("", input: input) == CommandResult { exit_code: 0, stdout }
+  })
+}
