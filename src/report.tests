@@ -1,3 +1,6 @@
+import random
+import ./reports { jumbled_report }
+
 fn event_of(text: Str) -> Event { parse_line(text).event }
 
 test "each marker is recognized" {
@@ -38,4 +41,20 @@ test "only a whole tag at the start names a worker" {
 test "a line ends at LF, and the last needs no ending" {
   expect parse("").is_empty()
   expect parse("a\r\n\nb\rc").map(line => line.bytes.utf8_lossy()) == ["a\r\n", "\n", "b\rc"]
+}
+
+test "byte order marks at the starts of lines change nothing but their bytes" (seed: u64) {
+  plain = parse(jumbled_report(seed))
+  var rng = random.new(~seed)
+  marked = plain.map(line => {
+    mark = if rng.below(2) == 0 { "\u{feff}" } else { "" }
+    Line { ..line, bytes: concat([mark, line.bytes]) }
+  })
+
+  expect parse(marked.flat_map(line => copy line.bytes)) == marked
+}
+
+test "only one whole byte order mark is passed over, and only at the very start" {
+  text = each("\u{feff}\u{feff}", "[w1] \u{feff}", " \u{feff}", "\u{fefe}", "\u{feff}    ")
+  expect event_of("{text}=== RUN   A") == :message
 }

@@ -11,7 +11,7 @@ spec fn is_whole_line(bytes: [u8], is_last: Bool) -> Bool {
 // The line has the worker and the event that its bytes spell.
 pub spec fn is_read_right(line: Line) -> Bool {
   opaque
-  text = without_ending(line.bytes)
+  text = without_byte_order_mark(without_ending(line.bytes))
   if line.worker is some(worker) {
     has_tag(text, worker.bytes) and is_event_of(line.event, text[worker.size + 3..])
   } else {
@@ -23,6 +23,10 @@ pub spec fn is_read_right(line: Line) -> Bool {
 spec fn without_ending(bytes: [u8]) -> [u8] {
   if bytes.ends_with("\r\n") { return bytes[..bytes.size - 2] }
   if bytes.ends_with("\n") or bytes.ends_with("\r") { bytes[..bytes.size - 1] } else { bytes }
+}
+
+spec fn without_byte_order_mark(text: [u8]) -> [u8] {
+  if text.starts_with([0xef, 0xbb, 0xbf]) { text[3..] } else { text }
 }
 
 spec fn has_tag(text: [u8], worker: [u8]) -> Bool {
