@@ -5,7 +5,7 @@ SPEC.md gives no grammar and no sample, so the format is the one that legacy/ wr
 guesses against the real runner.
 
 - **Does a marker always begin its line?** Taken as yes, as in the old reader. One that follows
-  output with no newline, a color code or a byte-order mark is a message. If that hides a test's
+  output with no newline or a color code is a message. If that hides a test's
   start, and the test never finishes or its result is hidden too, the run can exit with 0. So can a
   report that's cut off between tests, since the format has no end marker.
 - **Can a test write while one of its subtests runs?** Taken as no: a subtest runs on its parent's
@@ -34,11 +34,12 @@ guesses against the real runner.
 3. If several tests could have written a line, all of them are named.
 4. A successful retry never erases the earlier failure.
 5. Every test that a crash left unfinished is named.
-6. On a sequential run, the transcripts and outcomes are the old reader's.
+6. On a sequential run, the transcripts and outcomes are the old reader's, unless a line begins with
+   a byte order mark, which only this reader passes over.
 
 ## Other rules
-- A marker has to begin its line, after any tag and indent. It's a message if it's indented further
-  than its name's depth, or if it's a finishing marker with no duration.
+- A marker has to begin its line, after any byte order mark, tag and indent. It's a message if it's
+  indented further than its name's depth, or if it's a finishing marker with no duration.
 - A finishing marker that fits no open attempt, or several, finishes none of them. Nor does it finish
   one that began before a crash of the marker's worker. It's listed as an attempt of its own, an
   "unmatched marker". The attempts that it fits may be over, so from then on their parents can own

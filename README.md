@@ -50,7 +50,8 @@ exits with 0 if they agree and 1 if they don't. Otherwise the exit code is:
 | 141 | The output went to a pipe that closed early, as with `head`. |
 
 ## The format
-Any line may begin with a worker's tag, such as `[w2] `.
+Any line may begin with a worker's tag, such as `[w2] `. One UTF-8 byte order mark before that, at the
+very start of the line, is passed over.
 
 | Line | Meaning |
 |-|-|

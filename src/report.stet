@@ -22,6 +22,7 @@ pub data Line {
 }
 
 const indent_width = 4
+const byte_order_mark = "\u{feff}"
 
 pub fn parse(report: [u8]) -> List<Line> {
   // The lines make up the report, with nothing lost, added or moved.
@@ -61,7 +62,8 @@ fn parse_line(bytes: [u8]) -> Line {
   claim is_read_right(result)
 
   without_lf = bytes.strip_suffix("\n") else bytes
-  text = without_lf.strip_suffix("\r") else without_lf
+  without_cr = without_lf.strip_suffix("\r") else without_lf
+  text = without_cr.strip_prefix(byte_order_mark) else without_cr
   (worker, rest) = cut_worker(text)
     else return Line { bytes, worker: none, event: parse_event(text) }
   Line { bytes, worker, event: parse_event(rest) }
