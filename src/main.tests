@@ -102,3 +102,69 @@ test "a byte order mark doesn't hide a tag, and a logged message may quote a mar
     expect run_command("", input: input) == CommandResult { exit_code: 0, stdout }
   })
 }
+
+test "a crash that follows output with no newline is pointed out" with scenarios {
+  input = """
+    [w1] === RUN   A
+    dots...[w2] === RUN   B
+    [w1] --- PASS: A (0.01s)
+    bye[w2] !!! CRASH: killed
+
+    """
+  stdout = """
+    1 test: 1 passed
+      passed           A
+
+    A marker may be hidden in lines 2, 4.
+
+    == A (started on w1 at line 1): passed
+    1 | [w1] === RUN   A
+    2 | dots...[w2] === RUN   B
+    3 | [w1] --- PASS: A (0.01s)
+
+    == Outside any test
+    4 | bye[w2] !!! CRASH: killed
+
+    """
+  with_tool(() => {
+    expect run_command("", input: input) == CommandResult { exit_code: 4, stdout }
+    expect run_command("--json", input: input).exit_code == 4
+    expect run_command("--compare", input: input).exit_code == 0
+  })
+}
+
+test "a marker after a color code, or cut short, is pointed out in a run with a retry"
+    with scenarios {
+  input = """
+    === RUN   A
+        want --- PASS: B (0.01s)
+    --- FAIL: A (0.01s)
+    === RETRY A
+    --- PASS: A (0.01s)
+    \x1b[0m=== RUN   B
+    --- FAIL: B (0.
+    """
+  stdout = """
+    1 test: 1 passed on retry
+      passed on retry  A (failed, then passed)
+
+    A marker may be hidden in lines 6-7.
+
+    == A (started at line 1): failed
+    1 | === RUN   A
+    2 |     want --- PASS: B (0.01s)
+    3 | --- FAIL: A (0.01s)
+
+    == A (retried at line 4): passed
+    4 | === RETRY A
+    5 | --- PASS: A (0.01s)
+
+    == Outside any test
+    6 | \x1b[0m=== RUN   B
+    7 | --- FAIL: B (0.
+
+    """
+  with_tool(() => {
+    expect run_command("", input: input) == CommandResult { exit_code: 4, stdout }
+  })
+}
