@@ -39,6 +39,11 @@ pub fn analyze(input: [u8]) -> Analysis {
     }
   }
 
+  // Neither code is given to a report in which a message may hide a marker.
+  claim if result.status.exit_code is 0 | 3 {
+    every line in result.lines { not report.could_hide_a_marker(line) }
+  }
+
   // It exits with 1 just when there's a crash, a test that's still failing, or no test. Otherwise
   // it's 3 if a test needed a retry, and 0 if none did.
   claim result.status.exit_code == exit_code_for(result.lines, result.tests)

@@ -20,6 +20,26 @@ pub spec fn is_read_right(line: Line) -> Bool {
   }
 }
 
+// A message that has a marker's words somewhere, and isn't indented as a logged one is.
+pub spec fn could_hide_a_marker(line: Line) -> Bool {
+  opaque
+  text = without_byte_order_mark(without_ending(line.bytes))
+  tag_size = if line.worker is some(worker) { worker.size + 3 } else { 0 }
+  line.event is :message
+    and tag_size <= text.size
+    and not text[tag_size..].starts_with("    ")
+    and has_marker_words(text[tag_size..])
+}
+
+spec fn has_marker_words(text: [u8]) -> Bool {
+  text.contains("=== RUN   ")
+    or text.contains("=== RETRY ")
+    or text.contains("--- PASS: ")
+    or text.contains("--- FAIL: ")
+    or text.contains("--- SKIP: ")
+    or text.contains("!!! CRASH: ")
+}
+
 spec fn without_ending(bytes: [u8]) -> [u8] {
   if bytes.ends_with("\r\n") { return bytes[..bytes.size - 2] }
   if bytes.ends_with("\n") or bytes.ends_with("\r") { bytes[..bytes.size - 1] } else { bytes }

@@ -1,6 +1,7 @@
 // Simulates whole runs, has the Go writer report them, and checks what's read against what
 // happened.
 import random
+import ./analysis
 import ./comparison
 import ./history { History, Outcome }
 import ./old_reader { OldReader }
@@ -103,13 +104,13 @@ fn simulate_run(seed: u64, workers: Size, tags: Tags) -> Run {
   run
 }
 
-// A garbled line follows output that had no newline, so any marker on it is lost.
-fn Run.report(self, garbled: [Size] = []) -> Text {
+// A garbled line follows `noise` that had no newline, so any marker on it is lost.
+fn Run.report(self, garbled: [Size] = [], noise: Str = "working...") -> Text {
   written = OldWriter.write(@lines.map(line => copy line.step)).utf8_lossy()
   var text = ""
   for at, line in written.lines() {
     tag = "[w{@lines[at].step.worker else panic("every step has a worker")}] "
-    if garbled.has(at) { text += "working..." }
+    if garbled.has(at) { text += noise }
     text += "{if @lines[at].is_tagged { line } else { line.trim_prefix(tag) }}\n"
   }
 
@@ -206,4 +207,31 @@ test "a test that went wrong, and never passed after that, is still failing" (se
       each => each.name == real.name.bytes and each.verdict is :failed | :interrupted
     )
   }
+}
+
+// The lines that show trouble: each crash, and the markers of each attempt that went wrong.
+fn Run.bad_news(self) -> List<Size> {
+  var found = List<Size>()
+  for at, line in @lines {
+    is_bad = match line.step.action {
+      :crash => true
+      :log(_) | :print(_) => false
+      :run(_) | :retry(_) | :finish(_) =>
+        line.writer is some(writer) and @attempts[writer].outcome is :failed | :interrupted
+    }
+
+    if is_bad { found.push(at) }
+  }
+
+  found
+}
+
+test "a run that went wrong isn't green, even if every marker that shows it is hidden" (seed: u64) {
+  run = simulate_run(seed, each(1, 3), each(Tags.kept, Tags.all_lost))
+  hidden = run.bad_news()
+  if hidden.is_empty() { return }
+
+  // A test that prints a marker's words would give the game away.
+  text = run.report(hidden, each("bye", "\x1b[0m")).replace("--- PASS: A\n", "hello\n")
+  expect analysis.analyze(text).status.exit_code is 1 | 4
 }
