@@ -4,10 +4,8 @@
 SPEC.md gives no grammar and no sample, so the format is the one that legacy/ writes. Check these
 guesses against the real runner.
 
-- **Does a marker always begin its line?** Taken as yes, as in the old reader. One that follows
-  output with no newline or a color code is a message. If that hides a test's
-  start, and the test never finishes or its result is hidden too, the run can exit with 0. So can a
-  report that's cut off between tests, since the format has no end marker.
+- **Is a report always complete?** Taken as yes, since the format has no end marker. One that's cut
+  off between tests can exit with 0.
 - **Can a test write while one of its subtests runs?** Taken as no: a subtest runs on its parent's
   worker, and the parent waits. The old reader assumes the same, and the two have to match.
 - **Can one test run twice at once?** Only if both starts name their workers, and the workers differ.
@@ -36,6 +34,8 @@ guesses against the real runner.
 5. Every test that a crash left unfinished is named.
 6. On a sequential run, the transcripts and outcomes are the old reader's, unless a line begins with
    a byte order mark, which only this reader passes over.
+7. A report with a line that may hide a marker never exits with 0 or 3, except under `--compare`, and
+   every such line is named.
 
 ## Other rules
 - A marker has to begin its line, after any byte order mark, tag and indent. It's a message if it's

@@ -34,7 +34,7 @@ The first run prints [this](samples/parallel.expected.txt), shortened here:
     == Uncertain: TestCart (started on w1 at line 2) or TestSync/upload (started on w2 at line 4)
      5 | connection reset
 
-`--json` prints `tests`, `attempts`, `crashes` and `lines`, with the fields in
+`--json` prints `tests`, `attempts`, `crashes`, `hidden_markers` and `lines`, with the fields in
 [src/json_output.stet](src/json_output.stet). Each line has its `owners`, as indexes into `attempts`,
 and its exact `text`, or `base64` if it isn't UTF-8.
 
@@ -47,6 +47,7 @@ exits with 0 if they agree and 1 if they don't. Otherwise the exit code is:
 | 1 | A test failed or was interrupted, something crashed, or there were no tests. |
 | 2 | An option was wrong, the report couldn't be read, or the output couldn't be written. |
 | 3 | Nothing is still failing, but a test needed a retry. |
+| 4 | It would be 0 or 3, but a line may hide a marker. |
 | 141 | The output went to a pipe that closed early, as with `head`. |
 
 ## The format
@@ -61,11 +62,17 @@ very start of the line, is passed over.
 | `!!! CRASH: REASON` | The tagged worker died, or with no tag, the whole runner. |
 | anything else | A message. It could be from any open test that isn't on another worker or waiting for a subtest. |
 
+A marker that follows a color code, or output with no newline, is a message. So a message *may hide
+a marker* if it has `=== RUN   `, `=== RETRY `, `--- PASS: `, `--- FAIL: `, `--- SKIP: ` or
+`!!! CRASH: ` anywhere, and doesn't begin with four spaces after any tag, as a logged message does.
+The summary then ends with a note such as `A marker may be hidden in lines 2, 5-6.`, and
+`hidden_markers` has the same numbers.
+
 ## How it's checked
 Proved, for every report:
 - **Markers.** The lines make up the report byte for byte, split at each LF. A line is read as a tag,
   a start, a result or a crash just when it fits the grammar in
-  [src/report_rules.stet](src/report_rules.stet).
+  [src/report_rules.stet](src/report_rules.stet), and is taken to hide a marker just as said above.
 - **Attempts.** Each start marker begins one attempt, which owns that line. An attempt is only
   finished by a marker with its name, from no other worker, that fits no other open attempt. No
   crash of the runner, or of a worker that either marker names, comes between the two. Any other
@@ -79,29 +86,30 @@ Proved, for every report:
 - **Verdicts.** A test is `passed` only if an attempt passed and none failed or was interrupted. It's
   `passed on retry` only if every attempt that went wrong was over by the marker of a retry that
   passed. Every FAIL marker stays on record as a failed attempt of its test.
-- **Exit codes,** without `--compare`. The verdicts and the crash lines give 0, 1 or 3 just as the
+- **Exit codes,** without `--compare`. The verdicts and the lines give 0, 1, 3 or 4 just as the
   table says. A report with a FAIL marker, a crash, or a start that has no finishing marker of its
-  own never gives 0. One whose tests all finished, with no failure, retry or crash, does, if any
-  began. With 3, each FAIL marker is followed by a retry and a pass.
+  own never gives 0. One whose tests all finished, with no failure, retry, crash or line that may
+  hide a marker, does, if any began. With 3, each FAIL marker is followed by a retry and a pass. A
+  report with a line that may hide a marker never gives 0 or 3.
 - **The text** that's printed has one numbered row for each line, with its bytes, and nothing else
   that begins like a row.
 - **The JSON** that's printed reads back with each line once, in order, with its bytes and owners,
-  and with every verdict, outcome and crash.
+  and with every verdict, outcome and crash, and exactly the lines that may hide a marker.
 
 The proofs start at the bytes that were read, and end at the bytes given to standard output. They
 cover runs that end, so not running out of memory or a panic, and they take the format and the
 guesses in NOTES.md as right.
 
 Only tested:
-- The rest of the text: the summary, the headings, which heading a row is under, and "may also have
-  written". Each is checked on generated reports.
+- The rest of the text: the summary with its note of hidden markers, the headings, which heading a
+  row is under, and "may also have written". Each is checked on generated reports.
 - The rest of the JSON: names, and an attempt's fields other than its outcome.
 - The options, which file is read, and exit codes 2 and 141.
 - `--compare`, and all of the Go code.
 - The match with the old reader, on sequential runs that are simulated and reported by the Go writer.
 - That the rules fit what a runner does. Simulated parallel runs, with tags dropped at random, check
   the owners, outcomes and verdicts against what really happened, and the owners when finishing
-  markers are lost too.
+  markers are lost too. A run that went wrong isn't green when every marker that shows it is hidden.
 
 The report is held in memory. A million lines from 16 workers take under a second and about 400 MB,
 or 700 MB as JSON. Each line takes time for every test that's open, even if it has one owner: a

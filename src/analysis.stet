@@ -45,7 +45,7 @@ pub fn analyze(input: [u8]) -> Analysis {
   }
 
   // It exits with 1 just when there's a crash, a test that's still failing, or no test. Otherwise
-  // it's 3 if a test needed a retry, and 0 if none did.
+  // it's 4 if a marker may be hidden, 3 if a test needed a retry, and else 0.
   claim result.status.exit_code == exit_code_for(result.lines, result.tests)
 
   claim if is_clean_run(result.lines, result.history.attempts) { result.status.exit_code == 0 }
@@ -53,7 +53,8 @@ pub fn analyze(input: [u8]) -> Analysis {
   lines = report.parse(input)
   history = tracker.track(lines)
   tests = verdicts.judge(history.attempts)
-  status = verdicts.status(tests, not history.crashes.is_empty())
+  may_hide_marker = lines.any(line => line.may_hide_marker)
+  status = verdicts.status(tests, not history.crashes.is_empty(), may_hide_marker)
   prove if status.exit_code == 0 { every_start_has_its_own_finish(lines, history) } by {
     starts_are_paired(lines, history)
   }
@@ -74,6 +75,7 @@ pub fn analyze(input: [u8]) -> Analysis {
 spec fn exit_code_for(lines: [Line], tests: [Test]) -> Int {
   if tests.size == 0 or any line in lines { line.event is :crash } { return 1 }
   if any each in tests { each.verdict is :failed | :interrupted } { return 1 }
+  if any line in lines { report.could_hide_a_marker(line) } { return 4 }
   if any each in tests { each.verdict is :passed_on_retry } { 3 } else { 0 }
 }
 
@@ -128,9 +130,10 @@ spec fn finish_line(start: Int, history: History) -> Size? {
   (try history.attempts.get(id)).ending.line()
 }
 
-// Tests began and all of them finished, with no failure, retry or crash.
+// Tests began and all of them finished, with no failure, retry, crash or hidden marker.
 spec fn is_clean_run(lines: [Line], attempts: [Attempt]) -> Bool {
   (any line in lines { line.event is :run(_) })
     and (every line in lines { line.event is not :finish(_, :failed) | :retry(_) | :crash })
+    and (every line in lines { not report.could_hide_a_marker(line) })
     and every attempt in attempts { attempt.ending is :finished(_, _) }
 }

@@ -10,6 +10,7 @@ data Document is Json {
   tests: List<TestEntry>,
   attempts: List<AttemptEntry>,
   crashes: List<CrashEntry>,
+  hidden_markers: List<Int>,
   lines: List<LineEntry>,
 }
 
@@ -38,7 +39,8 @@ pub fn encode(lines: [Line], history: History, tests: [Test]) -> Text {
 }
 
 // Read back, the text has each line once, in order, byte for byte and with its owners. It has every
-// verdict, outcome and crash too. Names, and the lines listed under an attempt, are only tested.
+// verdict, outcome, crash and hidden marker too. Names, and the lines listed under an attempt, are
+// only tested.
 pub spec fn is_json_of(text: [u8], lines: [Line], history: History, tests: [Test]) -> Bool {
   any document: Document {
     json.spells(text, document) and is_faithful(document, lines, history, tests)
@@ -60,6 +62,8 @@ spec fn is_faithful(document: Document, lines: [Line], history: History, tests: 
     and (every id, entry in document.attempts {
       is_outcome_of(entry.outcome, history.attempts[id].ending)
     })
+    and document.hidden_markers
+      == range_list(0, lines.size).filter(at => lines[at].may_hide_marker).map(at => at + 1)
     and document.crashes.size == history.crashes.size
     and every k, entry in document.crashes {
       crash = history.crashes[k]
@@ -107,6 +111,7 @@ fn document_of(lines: [Line], history: History, tests: [Test]) -> Document {
       victims: crash.victims,
       suspects: crash.suspects,
     }),
+    hidden_markers: report.hidden_markers(lines).map(line_number),
     lines: List.filled_by(lines.size, at => line_entry(at, lines[at].bytes, history.owners[at])),
   }
 }

@@ -23,7 +23,7 @@ test "every field" {
       `"interrupted_by":"end_of_report","lines":[2],"uncertain_lines":[3,4]},`,
       `{"name":"A","worker":"w1","start":"retry","outcome":"passed",`,
       `"ended_at":6,"lines":[5,6],"uncertain_lines":[]}],`,
-      `"crashes":[{"line":4,"worker":"w1","victims":[0],"suspects":[1]}],`,
+      `"crashes":[{"line":4,"worker":"w1","victims":[0],"suspects":[1]}],"hidden_markers":[],`,
       `"lines":[{"number":1,"owners":[0],"text":"[w1] === RUN   A\n"},`,
       `{"number":2,"owners":[1],"text":"=== RUN   B\r\n"},`,
       `{"number":3,"owners":[0,1],"base64":"/wo="},`,
@@ -55,4 +55,9 @@ test "each attempt lists the lines that name it, and goes by its test's name" (s
     expect document.tests.filter(each => each.attempts.has(id)).map(each => copy each.name)
       == [copy attempt.name]
   }
+}
+
+test "the lines that may hide a marker are listed by number" {
+  input = "x=== RUN   A\nmessage\n    --- FAIL: A (0.0s)\nx!!! CRASH: killed\n--- PASS: A (0."
+  expect json.decode<Document>(output_for(input)).hidden_markers == [1, 4, 5]
 }

@@ -19,8 +19,12 @@ pub data Line {
   bytes: List<u8>,  // Exactly what the report had, with its line ending.
   worker: Worker?,
   event: Event,
+  may_hide_marker: Bool,
 }
 
+const run_marker = "=== RUN   "
+const retry_marker = "=== RETRY "
+const crash_marker = "!!! CRASH: "
 const indent_width = 4
 const byte_order_mark = "\u{feff}"
 
@@ -29,6 +33,7 @@ pub fn parse(report: [u8]) -> List<Line> {
   claim result.flat_map(line => line.bytes) == report
   claim every at, line in result { is_whole_line(line.bytes, at == result.size - 1) }
   claim every line in result { is_read_right(line) }
+  claim every line in result { line.may_hide_marker == could_hide_a_marker(line) }
 
   var lines = List<Line>(), from = 0
   while from < report.size {
@@ -42,6 +47,20 @@ pub fn parse(report: [u8]) -> List<Line> {
   }
 
   lines
+}
+
+// Returns the lines that may hide a marker, in order.
+pub fn hidden_markers(lines: [Line]) -> List<Size> {
+  claim result == range_list(0, lines.size).filter(at => lines[at].may_hide_marker)
+
+  var found = List<Size>()
+  for at, line in lines {
+    invariant found == range_list(0, at).filter(each => lines[each].may_hide_marker)
+
+    if line.may_hide_marker { found.push(at) }
+  }
+
+  found
 }
 
 pub fn parent_name(name: [u8]) -> [u8]? {
@@ -60,13 +79,32 @@ pub fn parent_name(name: [u8]) -> [u8]? {
 fn parse_line(bytes: [u8]) -> Line {
   claim result.bytes == bytes
   claim is_read_right(result)
+  claim result.may_hide_marker == could_hide_a_marker(result)
 
   without_lf = bytes.strip_suffix("\n") else bytes
   without_cr = without_lf.strip_suffix("\r") else without_lf
   text = without_cr.strip_prefix(byte_order_mark) else without_cr
-  (worker, rest) = cut_worker(text)
-    else return Line { bytes, worker: none, event: parse_event(text) }
-  Line { bytes, worker, event: parse_event(rest) }
+  (worker, rest) = cut_worker(text) else return line_of(bytes, none, text)
+  line_of(bytes, worker, rest)
+}
+
+// `text` is what follows the line's tag, if it has one.
+fn line_of(bytes: [u8], take worker: Worker?, text: [u8]) -> Line {
+  event = parse_event(text)
+  may_hide_marker = event is :message and not is_logged(text) and mentions_a_marker(text)
+  Line { bytes, worker, event, may_hide_marker }
+}
+
+// The writer indents a logged message that quotes a marker, so that one hides nothing.
+fn is_logged(text: [u8]) -> Bool { text.starts_with("    ") }
+
+fn mentions_a_marker(text: [u8]) -> Bool {
+  claim result == has_marker_words(text)
+
+  text.contains(run_marker)
+    or text.contains(retry_marker)
+    or text.contains(crash_marker)
+    or Finish.all.any(finish => text.contains(finish.marker))
 }
 
 // Only a tag like "[w2] " names a worker, so that "[INFO] " stays part of a message.
@@ -85,10 +123,10 @@ fn cut_worker(text: [u8]) -> (Worker, [u8])? {
 fn parse_event(text: [u8]) -> Event {
   claim is_event_of(result, text)
 
-  if text.starts_with("!!! CRASH: ") { return :crash }
+  if text.starts_with(crash_marker) { return :crash }
 
-  if marked_name(text, "=== RUN   ") is some(name) { return :run(name) }
-  if marked_name(text, "=== RETRY ") is some(name) { return :retry(name) }
+  if marked_name(text, run_marker) is some(name) { return :run(name) }
+  if marked_name(text, retry_marker) is some(name) { return :retry(name) }
 
   untimed = strip_duration(text) else return :message
   for finish in Finish.all {

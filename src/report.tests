@@ -58,3 +58,19 @@ test "only one whole byte order mark is passed over, and only at the very start"
   text = each("\u{feff}\u{feff}", "[w1] \u{feff}", " \u{feff}", "\u{fefe}", "\u{feff}    ")
   expect event_of("{text}=== RUN   A") == :message
 }
+
+test "a marker's words anywhere in a message may hide one, unless it's logged" {
+  words = each("=== RUN   ", "=== RETRY ", "--- PASS: ", "--- FAIL: ", "--- SKIP: ", "!!! CRASH: ")
+  start = each("", "[w1] ", "\u{feff}", "\u{feff}[w1] ")
+  expect parse_line("{start}x{words}").may_hide_marker
+  expect parse_line("{start}   {words}A\r\n").may_hide_marker
+  expect parse_line("{start}\t{words}A").may_hide_marker
+  expect not parse_line("{start}    {words}A").may_hide_marker
+  expect not parse_line("{start}    x{words}A").may_hide_marker
+  expect not parse_line("{start}x{words.trim_suffix(" ")}A").may_hide_marker
+}
+
+test "only a message may hide a marker" {
+  expect not parse_line(each("=== RUN   A", "!!! CRASH: after --- FAIL: A")).may_hide_marker
+  expect parse_line(each("=== RUN   \n", "--- FAIL: A (0.")).may_hide_marker
+}

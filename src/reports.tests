@@ -7,13 +7,14 @@ pub fn jumbled_report(seed: u64) -> Text {
   for _ in 0..rng.below(40) {
     tag = ["", "[w1] ", "[w2] "][rng.below(3)]
     name = ["A", "A", "A/x", "B"][rng.below(4)]
-    line = match rng.below(14) {
+    line = match rng.below(15) {
       0..=2 => "=== RUN   {name}"
       3 | 4 => "=== RETRY {name}"
       5..=7 => "--- PASS: {name} (0.01s)"
       8 => "--- FAIL: {name} (0.01s)"
       9 => "--- SKIP: {name} (0.01s)"
       10 => "!!! CRASH: killed"
+      11 => "working...--- FAIL: {name} (0.01s)"
       else => "message"
     }
 

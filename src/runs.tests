@@ -233,5 +233,7 @@ test "a run that went wrong isn't green, even if every marker that shows it is h
 
   // A test that prints a marker's words would give the game away.
   text = run.report(hidden, each("bye", "\x1b[0m")).replace("--- PASS: A\n", "hello\n")
-  expect analysis.analyze(text).status.exit_code is 1 | 4
+  found = analysis.analyze(text)
+  expect found.status.exit_code is 1 | 4
+  expect report.hidden_markers(found.lines) == hidden
 }

@@ -17,7 +17,7 @@ pub fn print(lines: [Line], history: History, tests: [Test]) {
     io.printed() is some(text) and shows_each_line_once(text, lines)
   }
 
-  top = summary(history, tests)
+  top = summary(history, tests, report.hidden_markers(lines))
   sections = transcripts.sections(history.owners)
   possible_lines = transcripts.possible_lines(history)
   io.with_stdout(add => {
@@ -62,7 +62,7 @@ spec fn row_for(at: Int, lines: [Line]) -> List<u8> {
   }
 }
 
-fn summary(history: History, tests: [Test]) -> Page {
+fn summary(history: History, tests: [Test], hidden_markers: [Size]) -> Page {
   claim page.rows_in(result.bytes).is_empty()
 
   var out = Page()
@@ -76,6 +76,11 @@ fn summary(history: History, tests: [Test]) -> Page {
     for id in crash.suspects {
       out.add_note("  unfinished, worker unknown: {label(history.attempts[id])}")
     }
+  }
+
+  if not hidden_markers.is_empty() {
+    out.add_note("")
+    out.add_note("A marker may be hidden in {wording.lines(hidden_markers)}.")
   }
 
   out

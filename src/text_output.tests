@@ -200,3 +200,21 @@ test "a transcript ends with the uncertain lines that its attempt may have writt
     }
   }
 }
+
+test "the summary ends with every line that may hide a marker" (seed: u64) {
+  input = jumbled_report(seed)
+  var expected = List<Int>()
+  for at, line in input.lines() {
+    if line.contains("working...") { expected.push(at + 1) }
+  }
+
+  crashes = analysis.analyze(input).history.crashes
+  text = output_for(input).utf8_lossy()
+  blocks = text.cut_text("\n== ").0.split_text("\n\n")
+  expect blocks.size == 1 + crashes.size + if expected.is_empty() { 0 } else { 1 }
+  if not expected.is_empty() {
+    note = blocks[blocks.size - 1].strip_prefix("A marker may be hidden in ") else panic("no note")
+    (_, some(ranges)) = note.trim_suffix(".\n").cut(' ') else panic("no lines")
+    expect numbers_in(ranges) == expected
+  }
+}

@@ -136,25 +136,37 @@ pub table Status  | exit_code: u8 {
   passed          | 0
   not_passed      | 1
   passed_on_retry | 3
+  in_doubt        | 4
 }
 
 // A run with no tests hasn't passed. Nor has one with a crash, which may have kept some from
-// starting.
-pub fn status(tests: [Test], had_crash: Bool) -> Status {
+// starting. A hidden marker could be a failure or a crash, so it leaves a run in doubt at best.
+pub fn status(tests: [Test], had_crash: Bool, may_hide_marker: Bool) -> Status {
   // Only a run in which nothing went wrong exits with 0.
   claim (result.exit_code == 0)
     == (not had_crash
+      and not may_hide_marker
       and tests.size > 0
       and every each in tests { each.verdict is :passed | :skipped })
 
-  // It exits with 3 if the only trouble was put right by retries, and otherwise with 1.
+  // It exits with 3 if the only trouble was put right by retries.
   claim (result.exit_code == 3)
     == (not had_crash
+      and not may_hide_marker
       and (any each in tests { each.verdict is :passed_on_retry })
+      and every each in tests { each.verdict is not :failed | :interrupted })
+
+  // It exits with 4 if only a hidden marker keeps it from those two, and otherwise with 1.
+  claim (result.exit_code == 4)
+    == (not had_crash
+      and may_hide_marker
+      and tests.size > 0
       and every each in tests { each.verdict is not :failed | :interrupted })
 
   if had_crash or tests.is_empty() or tests.any(each => each.verdict is :failed | :interrupted) {
     :not_passed
+  } else if may_hide_marker {
+    :in_doubt
   } else if tests.any(each => each.verdict is :passed_on_retry) {
     :passed_on_retry
   } else {

@@ -63,11 +63,19 @@ test "a retry reaches the subtests of its subtests" {
 }
 
 test "a run's status" {
-  expect status(tests_of([run, passes]), false) == :passed
-  expect status(tests_of([run, skips]), false) == :passed
-  expect status(tests_of([run, failure, retry, passes]), false) == :passed_on_retry
-  expect status(tests_of([run, failure]), false) == :not_passed
-  expect status(tests_of([run]), false) == :not_passed
-  expect status(tests_of([run, passes]), true) == :not_passed
-  expect status([], false) == :not_passed
+  expect status(tests_of([run, passes]), false, false) == :passed
+  expect status(tests_of([run, skips]), false, false) == :passed
+  expect status(tests_of([run, failure, retry, passes]), false, false) == :passed_on_retry
+  expect status(tests_of([run, failure]), false, false) == :not_passed
+  expect status(tests_of([run]), false, false) == :not_passed
+  expect status(tests_of([run, passes]), true, false) == :not_passed
+  expect status([], false, false) == :not_passed
+}
+
+test "a hidden marker puts a passing run in doubt, and doesn't help a failing one" {
+  expect status(tests_of([run, passes]), false, true) == :in_doubt
+  expect status(tests_of([run, failure, retry, passes]), false, true) == :in_doubt
+  expect status(tests_of([run, failure]), false, true) == :not_passed
+  expect status(tests_of([run, passes]), true, true) == :not_passed
+  expect status([], false, true) == :not_passed
 }

@@ -43,5 +43,13 @@ test "$(cat status)" = 141
 "$PROGRAM" --json parallel > output
 test "$(grep -o '"number":' output | wc -l)" -eq 1000000
 
+# Half of the messages may hide a marker, and each is named.
+sed 's/^printed/x!!! CRASH: /' parallel > hiding
+status=0
+"$PROGRAM" hiding > output || status=$?
+test "$status" = 4
+grep -n '^x' hiding | cut -d : -f 1 > expected
+sed -n 's/^A marker may be hidden in lines \(.*\)\.$/\1/p' output | tr -d ' ' | tr , '\n' | cmp - expected
+
 generate 1 > sequential
 test "$("$PROGRAM" --compare sequential)" = 'The readers agree.'
