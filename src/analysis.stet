@@ -23,6 +23,11 @@ pub fn analyze(input: [u8]) -> Analysis {
 
   claim every at in 0..result.lines.size { keeps_any_failure(result, at) }
 
+  // Once a worker has moved on, the attempts known to be on it own no later line, and a test that
+  // it left unfinished is never plainly passed.
+  claim no_owner_was_left_behind(result.lines, result.history)
+  claim no_abandoned_test_passes(result.lines, result.history.attempts, result.tests)
+
   // A run that exits with 0 has no FAIL marker, no crash, and no test that never finished.
   claim if result.status.exit_code == 0 {
     (every line in result.lines { line.event is not :finish(_, :failed) | :crash })
@@ -108,6 +113,29 @@ spec fn passes_on_retry_after(at: Int, name: Name, lines: [Line]) -> Bool {
 
 spec fn retries(line: Line, name: Name) -> Bool {
   line.event is :retry(retried) and (name == retried or name.starts_with(retried + "/"))
+}
+
+spec fn no_owner_was_left_behind(lines: [Line], history: History) -> Bool {
+  opaque
+  history.owners.size == lines.size and every id, attempt in history.attempts {
+    every moved in attempt.first_line + 1..lines.size {
+      if tracker.moves_on_from(lines[moved], attempt) {
+        every at in moved..lines.size { not history.owners[at].has(id) }
+      }
+    }
+  }
+}
+
+spec fn no_abandoned_test_passes(lines: [Line], attempts: [Attempt], tests: [Test]) -> Bool {
+  opaque
+  every attempt in attempts {
+    every moved in attempt.first_line + 1..lines.size {
+      if tracker.moves_on_from(lines[moved], attempt)
+          and not (attempt.ending is :finished(_, end) and end < moved) {
+        every each in tests { each.name != attempt.name or each.verdict is not :passed | :skipped }
+      }
+    }
+  }
 }
 
 // Each start marker is paired with a later finishing marker for that test, and no two share one.

@@ -117,6 +117,20 @@ fn Run.report(self, garbled: [Size] = [], noise: Str = "working...") -> Text {
   text
 }
 
+// Picks about a third of the finishing markers.
+fn Run.some_results(self, seed: u64) -> List<Size> {
+  var rng = random.new(seed), picked = List<Size>()
+  for at, line in @lines {
+    if line.step.action is :finish(_) and rng.below(3) == 0 { picked.push(at) }
+  }
+
+  picked
+}
+
+fn Run.is_top_level(self, attempt: Size?) -> Bool {
+  attempt is some(at) and not @attempts[at].name.has('/')
+}
+
 fn first_lines(history: History, ids: [Size]) -> List<Size> {
   ids.map(id => history.attempts[id].first_line)
 }
@@ -155,11 +169,7 @@ test "whichever tags are lost, a line's writer and a crash's victims are named" 
 
 test "a lost finishing marker only hides a writer until its worker's next marker" (seed: u64) {
   run = simulate_run(seed, each(1, 3), each(Tags.kept, Tags.some_lost))
-  var rng = random.new(~seed), garbled = List<Size>()
-  for at, line in run.lines {
-    if line.step.action is :finish(_) and rng.below(3) == 0 { garbled.push(at) }
-  }
-
+  garbled = run.some_results(~seed)
   history = tracker.track(report.parse(run.report(garbled)))
   for at, line in run.lines {
     writer = line.writer else continue
@@ -171,6 +181,31 @@ test "a lost finishing marker only hides a writer until its worker's next marker
     if is_message and last_marker is some(marker) and garbled.has(marker) { continue }
     expect first_lines(history, history.owners[at]).has(writer)
   }
+}
+
+test "a lost finishing marker spoils no other test's transcript" (seed: u64) {
+  run = simulate_run(seed, each(1, 3), :kept)
+  garbled = run.some_results(~seed)
+  history = tracker.track(report.parse(run.report(garbled)))
+  for at, line in run.lines {
+    writer = line.writer else continue
+    if not line.is_tagged or garbled.has(at) { continue }
+
+    // It may be unsure among the subtests of the test that's running, but no further.
+    top = run.lines[..writer + 1].find_last_where(
+      other => other.step.worker == line.step.worker
+        and other.step.action is :run(_) | :retry(_)
+        and run.is_top_level(other.writer)
+    ) else panic("every writer is within a test")
+    expect first_lines(history, history.owners[at]).all(owner => owner >= top)
+  }
+}
+
+test "the readers agree on one worker's run, even if its tests go silent" (seed: u64) {
+  run = simulate_run(seed, 1, :kept)
+  garbled = run.some_results(~seed).filter(at => run.is_top_level(run.lines[at].writer))
+  text = run.report(garbled)
+  expect comparison.differences(OldReader.read(text), tracker.track(report.parse(text))).is_empty()
 }
 
 test "whichever tags are lost, nothing that went wrong is reported as passed" (seed: u64) {

@@ -28,6 +28,7 @@ pub fn track(lines: [Line]) -> History {
   claim no_attempt_survives_its_worker(result.attempts, lines)
   claim every_cut_off_has_a_cause(result.attempts, lines)
   claim no_attempt_lingers(result.attempts)
+  claim workers_run_one_test_at_a_time(result.attempts, lines, lines.size)
   claim no_marker_is_shared(result.attempts)
   claim no_result_is_lost(result.attempts, lines, lines.size)
   claim every_result_is_owned(result.owners, result.attempts, lines, lines.size)

@@ -74,6 +74,16 @@ spec fn no_attempt_lingers(attempts: [Attempt]) -> Bool {
     }
 }
 
+// An attempt is over by the time its worker moves on.
+pub spec fn workers_run_one_test_at_a_time(attempts: [Attempt], lines: [Line], count: Int) -> Bool {
+  opaque
+  count <= lines.size and every attempt in attempts {
+    every at in attempt.first_line + 1..count {
+      if moves_on_from(lines[at], attempt) { is_over_by(attempt, at) }
+    }
+  }
+}
+
 pub spec fn no_marker_is_shared(attempts: [Attempt]) -> Bool {
   every a, first in attempts {
     every b, second in attempts {
@@ -259,6 +269,14 @@ spec fn restarts(later: Attempt, attempt: Attempt) -> Bool {
   later.start is not :missing
     and later.name == attempt.name
     and not are_different(later.worker, attempt.worker)
+}
+
+// The line starts a test that's no subtest, on the worker that the attempt is known to be on.
+pub spec fn moves_on_from(line: Line, attempt: Attempt) -> Bool {
+  line.event is :run(name) | :retry(name)
+    and not name.has('/')
+    and line.worker is not none
+    and line.worker == attempt.worker
 }
 
 spec fn is_over_by(attempt: Attempt, at: Int) -> Bool {
