@@ -15,8 +15,6 @@ guesses against the real runner.
 - **Does anything but its start show a test's worker?** Taken as no, not even a tag on its subtest or
   on a message that only it could have written. So if an untagged test dies in a named worker's
   crash, it's a possible owner of later lines, even where the old reader is right that it's over.
-- **Can a worker run two unrelated tests at once?** Taken as yes, so one that goes silent stays a
-  possible owner. If not, its worker's next start could end it, as in the old reader.
 - **Whose crash is a crash line that names no worker?** The whole runner's, as it was before there
   were workers. It interrupts every open test.
 - **Can a test print a marker or a tag?** What it logs is indented so that it can't be one. But the
@@ -36,6 +34,8 @@ guesses against the real runner.
    a byte order mark, which only this reader passes over.
 7. A report with a line that may hide a marker never exits with 0 or 3, except under `--compare`, and
    every such line is named.
+8. Once a worker has moved on, the attempts known to be on it own no later line, and a test that it
+   left unfinished is never plainly passed.
 
 ## Other rules
 - A marker has to begin its line, after any byte order mark, tag and indent. It's a message if it's
@@ -48,6 +48,9 @@ guesses against the real runner.
   stays a possible owner, but no longer keeps its parent from being one too.
 - A subtest belongs to a parent only if just one open attempt could have started it. It takes that
   parent's worker if it names none, but a parent never takes its subtest's.
+- An attempt that its worker moved on from is over like any other: a later crash doesn't list it, a
+  late result is an unmatched marker, and a later retry can make up for it. If the worker starts the
+  same test, the attempt was "started again" instead, and its subtests end with their parent.
 - When a test ends, the open subtests that belong to it are interrupted. A parent's result is its own
   marker's, whatever its subtests did.
 - A failed or interrupted test only becomes "passed on retry" by a retry of it, or of a parent that
@@ -60,6 +63,8 @@ guesses against the real runner.
   unless it goes on to finish.
 - A run is sequential if each test ends before an unrelated one starts, by its marker or by a crash
   that's known to be its worker's, and no other worker writes in the meantime. If it just goes
-  silent, the old reader takes it to be over, and this one keeps it as a possible owner.
+  silent, the old reader takes it to be over at the next unrelated start. This one keeps it as a
+  possible owner until its parent ends, it's started again, or its worker is known to have crashed
+  or moved on.
 - The text output keeps a line's bytes, including color codes, and adds a newline to a last line that
   has none. Headings replace a name's control characters, and both outputs replace its invalid UTF-8.

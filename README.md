@@ -62,6 +62,10 @@ very start of the line, is passed over.
 | `!!! CRASH: REASON` | The tagged worker died, or with no tag, the whole runner. |
 | anything else | A message. It could be from any open test that isn't on another worker or waiting for a subtest. |
 
+A worker runs one test at a time, with its subtests. So with a tagged `RUN` or `RETRY` of a name that
+has no `/`, the worker has *moved on*, and every open attempt that's known to be on it is interrupted.
+In JSON, `interrupted_by` is then `moved_on`, and `ended_at` is that line.
+
 A marker that follows a color code, or output with no newline, is a message. So a message *may hide
 a marker* if it has `=== RUN   `, `=== RETRY `, `--- PASS: `, `--- FAIL: `, `--- SKIP: ` or
 `!!! CRASH: ` anywhere, and doesn't begin with four spaces after any tag, as a logged message does.
@@ -77,7 +81,10 @@ Proved, for every report:
   finished by a marker with its name, from no other worker, that fits no other open attempt. No
   crash of the runner, or of a worker that either marker names, comes between the two. Any other
   finishing marker is kept as an attempt of its own. An attempt is cut off by a crash of its worker
-  or the runner, a new start of its test or its parent's end, and by nothing else.
+  or the runner, a new start of its test, its parent's end or its worker moving on, and by nothing
+  else.
+- **Moving on.** Once a worker has moved on, the attempts known to be on it are over and own no later
+  line, and a test that it left unfinished is never plainly `passed`, or `skipped`.
 - **Owners.** A message or a crash line is given to exactly the attempts that were open, not on
   another worker and not waiting for a subtest. A finishing marker is given to those that it fits,
   and to its own attempt if it's unmatched.
@@ -106,13 +113,15 @@ Only tested:
 - The rest of the JSON: names, and an attempt's fields other than its outcome.
 - The options, which file is read, and exit codes 2 and 141.
 - `--compare`, and all of the Go code.
-- The match with the old reader, on sequential runs that are simulated and reported by the Go writer.
+- The match with the old reader, on sequential runs that are simulated and reported by the Go writer,
+  and on one worker's tagged runs in which top-level tests go silent.
 - That the rules fit what a runner does. Simulated parallel runs, with tags dropped at random, check
   the owners, outcomes and verdicts against what really happened, and the owners when finishing
   markers are lost too. A run that went wrong isn't green when every marker that shows it is hidden.
 
 The report is held in memory. A million lines from 16 workers take under a second and about 400 MB,
 or 700 MB as JSON. Each line takes time for every test that's open, even if it has one owner: a
-million lines from 1,000 workers take 3 s, and 40,000 tests that are all open at once take 12 to 25 s.
-Memory and output grow too if lines are untagged, since each names them all. A test that goes silent,
-or is only suspected of a crash, stays open, and 400 of those among 40,000 tests made 400 MB of text.
+million lines from 1,000 workers take 3 s, and 40,000 tests that are all open at once take 10 to 20 s.
+Memory and output grow too if lines are untagged, since each names them all. A test on an unknown
+worker stays open if it goes silent or is only suspected of a crash, and 400 tests that stayed open
+among 40,000 made 400 MB of text.

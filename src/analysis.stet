@@ -132,7 +132,9 @@ spec fn no_abandoned_test_passes(lines: [Line], attempts: [Attempt], tests: [Tes
     every moved in attempt.first_line + 1..lines.size {
       if tracker.moves_on_from(lines[moved], attempt)
           and not (attempt.ending is :finished(_, end) and end < moved) {
-        every each in tests { each.name != attempt.name or each.verdict is not :passed | :skipped }
+        every each in tests {
+          each.name != attempt.name or each.verdict is not :passed | :skipped
+        }
       }
     }
   }

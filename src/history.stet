@@ -40,7 +40,7 @@ pub fn Ending.line(self) -> Size? {
   }
 }
 
-pub type Cause = crash | restart | parent_ended
+pub type Cause = crash | restart | parent_ended | moved_on
 
 pub data Crash {
   line: Size,

@@ -167,5 +167,6 @@ fn ending(attempt: Attempt) -> Text {
     :cut_off(:crash, at) => "interrupted by the crash at {wording.line(at)}"
     :cut_off(:restart, at) => "interrupted, and started again at {wording.line(at)}"
     :cut_off(:parent_ended, at) => "interrupted when its parent ended at {wording.line(at)}"
+    :cut_off(:moved_on, at) => "interrupted when its worker moved on at {wording.line(at)}"
   }
 }

@@ -17,6 +17,7 @@ type Tracker {
     if attempt.parent is some(parent) {
       parent < id
         and is_subtest_of(attempt, @attempts[parent])
+        and (@attempts[parent].worker is none or attempt.worker == @attempts[parent].worker)
         and if attempt.ending is :open { @attempts[parent].ending is :open }
     }
   }
@@ -49,6 +50,7 @@ pub fn track(lines: [Line]) -> History {
     invariant no_attempt_survives_its_worker(tracker.attempts, lines)
     invariant every_cut_off_has_a_cause(tracker.attempts, lines)
     invariant no_attempt_lingers(tracker.attempts)
+    invariant workers_run_one_test_at_a_time(tracker.attempts, lines, at)
     invariant no_marker_is_shared(tracker.attempts)
     invariant no_result_is_lost(tracker.attempts, lines, at)
     invariant every ids in owners { is_ascending(ids) }
@@ -71,6 +73,7 @@ pub fn track(lines: [Line]) -> History {
     proof beginnings_stay(before, tracker.attempts, lines, at)
     proof causes_stay(before, tracker.attempts, lines, at)
     proof nothing_starts_to_linger(before, tracker.attempts, line, at)
+    proof workers_keep_to_one_test(before, tracker.attempts, lines, at)
     proof doubts_stay_right(before, tracker.attempts, lines, at)
     prove if line.event is :message | :crash {
       leaves_out_the_waiting(owners[at], before, lines, at)
@@ -229,6 +232,9 @@ fn Tracker.start(edit self, name: Name, worker: Worker?, start: Start, at: Size)
   @end(@open_named(name, attempt.worker), :cut_off(:restart, at), at)
   prove if attempt.parent is some(parent) { @attempts[parent].ending is :open }
 
+  // A worker runs one test at a time. This follows the restart, which is the better explanation.
+  if worker is some(known) and not name.has('/') { @move_on(known, at) }
+
   // A parent that starts a subtest wasn't waiting, so its earlier ones may have gone silent.
   @doubt(@open_siblings(name, worker))
   id = @attempts.size
@@ -239,6 +245,22 @@ fn Tracker.start(edit self, name: Name, worker: Worker?, start: Start, at: Size)
   }
 
   id
+}
+
+// Cuts off every open attempt that's known to be on this worker.
+fn Tracker.move_on(edit self, worker: Worker, at: Size) {
+  claim @attempts.size == old @attempts.size and @crashes == old @crashes
+  claim every id, attempt in @attempts {
+    before = (old @attempts)[id]
+    attempt
+      == if before.ending is :open and before.worker == worker {
+        Attempt { ..before, ending: :cut_off(:moved_on, at) }
+      } else {
+        before
+      }
+  }
+
+  @end(@open.filter(id => @attempts[id].worker == worker), :cut_off(:moved_on, at), at)
 }
 
 fn Tracker.has_crashed_since(self, worker: Worker?, line: Size) -> Bool {
@@ -359,6 +381,9 @@ fn Tracker.end(edit self, ids: [AttemptId], ending: Ending, at: Size) {
   claim every id in 0..@attempts.size {
     if not ids.has(id) { ends_with_its_parent(id, old @attempts, @attempts) }
   }
+
+  // Most starts end nothing, and there may be many open attempts to go through.
+  if ids.is_empty() { return }
 
   for done, id in @open {
     invariant ends_nothing_above(ids, old @attempts, @attempts)

@@ -153,3 +153,40 @@ test "a test can finish on a worker that didn't crash while it ran" {
   expect run.endings() == [:finished(:passed, 3)]
   expect run.crashes.all(crash => crash.suspects.is_empty())
 }
+
+test "a worker that starts another test has moved on from all that's known to be on it" {
+  run = history_of([
+    "[w1] === RUN   A",
+    "    === RUN   A/x",
+    "=== RUN   B",
+    "[w1]     === RUN   B/x",
+    "[w2] === RUN   C",
+    each("[w1] === RUN   D", "[w1] === RETRY D"),
+    "[w1] message",
+  ])
+  moved_on = Ending.cut_off(:moved_on, 5)
+  expect run.endings() == [moved_on, moved_on, :open, moved_on, :open, :open]
+  expect run.owners[6] == [2, 5]
+}
+
+test "a new start of the same test ends it and its subtests as a restart" {
+  run = history_of([
+    "[w1] === RUN   A",
+    "[w1]     === RUN   A/x",
+    "[w1]         === RUN   A/x/y",
+    "[w1]     === RUN   B/x",
+    "[w1] === RETRY A",
+  ])
+  expect run.endings() == [
+    :cut_off(:restart, 4),
+    :cut_off(:parent_ended, 4),
+    :cut_off(:parent_ended, 4),
+    :cut_off(:moved_on, 4),
+    :open,
+  ]
+}
+
+test "an untagged start, a subtest's or another worker's isn't moving on" {
+  start = each("=== RUN   B", "[w1] === RUN   B/x", "[w1] === RETRY A/x", "[w2] === RUN   B")
+  expect history_of(["[w1] === RUN   A", "=== RUN   C", start]).endings() == [:open, :open, :open]
+}

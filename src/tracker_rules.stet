@@ -262,6 +262,14 @@ spec fn is_caused_by(
       and id < attempts.size
       and attempts[id].ending.line() is some(end)
       and end == at
+      and attempts[id].ending is not :cut_off(:moved_on, _)
+    // A new start of the same test is still a restart, and ends its subtests with it.
+    :moved_on => moves_on_from(line, attempt)
+      and (line.event is :run(name) | :retry(name) and name != attempt.name)
+      and if attempt.parent is some(id) {
+        id < attempts.size
+          and (attempts[id].ending.line() != at or attempts[id].ending is :cut_off(:moved_on, _))
+      }
   }
 }
 

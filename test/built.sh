@@ -51,5 +51,14 @@ test "$status" = 4
 grep -n '^x' hiding | cut -d : -f 1 > expected
 sed -n 's/^A marker may be hidden in lines \(.*\)\.$/\1/p' output | tr -d ' ' | tr , '\n' | cmp - expected
 
+# One test in a hundred goes silent, which spoils no later transcript.
+generate 16 | grep -v -e printed -e 'PASS: Test[0-9]*00_' > silent
+status=0
+"$PROGRAM" silent > output || status=$?
+test "$status" = 1
+test "$(head -n 1 output)" = '100,000 tests: 99,008 passed, 992 interrupted'
+test "$(grep -c 'interrupted when its worker moved on' output)" = 992
+test "$(grep -c '^== Uncertain' output)" = 0
+
 generate 1 > sequential
 test "$("$PROGRAM" --compare sequential)" = 'The readers agree.'

@@ -246,13 +246,17 @@ spec fn ends_nothing_above(ids: [AttemptId], before: [Attempt], after: [Attempt]
   }
 }
 
-// What this line cuts off has a cause, and a start leaves no earlier attempt at its test open.
+// What this line cuts off has a cause. A start leaves no earlier attempt at its test open, and
+// none that its worker moves on from.
 spec fn cuts_off_rightly(before: [Attempt], after: [Attempt], line: Line, at: Int) -> Bool {
   (every id, attempt in after {
     if attempt.ending is :cut_off(cause, end) and end == at {
       id < before.size and is_caused_by(cause, attempt, line, after, at)
     }
   })
+    and (every id, attempt in after {
+      if id < before.size and moves_on_from(line, attempt) { attempt.ending is not :open }
+    })
     and every id in before.size..after.size {
       every earlier in 0..id {
         if restarts(after[id], after[earlier]) { after[earlier].ending is not :open }
@@ -283,4 +287,11 @@ proof fn nothing_starts_to_linger(before: [Attempt], after: [Attempt], line: Lin
 
   require no_attempt_lingers(before)
   claim no_attempt_lingers(after)
+}
+
+proof fn workers_keep_to_one_test(before: [Attempt], after: [Attempt], lines: [Line], at: Int) {
+  require 0 <= at < lines.size and every attempt in before { is_before(attempt, at) }
+  require keeps_the_past(before, after, at) and cuts_off_rightly(before, after, lines[at], at)
+  require workers_run_one_test_at_a_time(before, lines, at)
+  claim workers_run_one_test_at_a_time(after, lines, at + 1)
 }
