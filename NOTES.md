@@ -1,28 +1,7 @@
 # Notes
 
 ## Open questions about the spec
-SPEC.md gives no grammar and no sample, so the format is the one that legacy/ writes. Check these
-guesses against the real runner.
-
-- **Is a report always complete?** Taken as yes, since the format has no end marker. One that's cut
-  off between tests can exit with 0.
-- **Can a test write while one of its subtests runs?** Taken as no: a subtest runs on its parent's
-  worker, and the parent waits. The old reader assumes the same, and the two have to match.
-- **Can one test run twice at once?** Only if both starts name their workers, and the workers differ.
-  Otherwise a second start means that the first attempt is over, and it counts as interrupted.
-- **Can two tests have the same name,** as in two packages? Taken as no. If both fail, one retry that
-  passes makes them "passed on retry".
-- **Does anything but its start show a test's worker?** Taken as no, not even a tag on its subtest or
-  on a message that only it could have written. So if an untagged test dies in a named worker's
-  crash, it's a possible owner of later lines, even where the old reader is right that it's over.
-- **Whose crash is a crash line that names no worker?** The whole runner's, as it was before there
-  were workers. It interrupts every open test.
-- **Can a test print a marker or a tag?** What it logs is indented so that it can't be one. But the
-  format has no escapes, so one that it prints directly is taken as real, and can pass another test.
-  If a worker tags all of its markers, untagged ones could be refused for a test whose start has a tag.
-- **Does a retry on one worker replace an attempt that has gone silent on another?** Taken as no,
-  since that attempt may still be running and may yet fail. The test is "interrupted".
-- **Should a successful retry fail the build?** It has an exit code of its own, so CI can choose.
+None.
 
 ## Rules that must always hold
 1. A test is never reported as passed without a finishing marker of its own.
@@ -38,6 +17,24 @@ guesses against the real runner.
    left unfinished is never plainly passed.
 
 ## Other rules
+- The format is the one that legacy/ writes.
+- A test doesn't write while one of its subtests runs. The subtest runs on its parent's worker, and
+  the parent waits.
+- One test runs twice at once only if both starts name their workers, and the workers differ.
+  Otherwise a second start means that the first attempt is over, and it counts as interrupted.
+- Tests that share a name, as in two packages, are one test. If both fail, one retry that passes makes
+  them "passed on retry".
+- Only its start shows a test's worker, and not a tag on its subtest or on a message that only it
+  could have written. So if an untagged test dies in a named worker's crash, it's a possible owner of
+  later lines, even where the old reader is right that it's over.
+- A crash line that names no worker is the whole runner's, and interrupts every open test.
+- A marker or a tag that a test prints directly is taken as real. An untagged marker can finish a
+  test whose start has a tag.
+- A retry on one worker doesn't replace an attempt that's still open on another, since that attempt
+  may yet fail. The test is "interrupted".
+- A successful retry has an exit code of its own, so CI can choose whether it fails the build.
+- A report needs no end marker, so one that's cut off between tests can exit with 0.
+- The cost of many tests that are open at once, which README.md gives, is accepted.
 - A marker has to begin its line, after any byte order mark, tag and indent. It's a message if it's
   indented further than its name's depth, or if it's a finishing marker with no duration.
 - A finishing marker that fits no open attempt, or several, finishes none of them. Nor does it finish

@@ -72,6 +72,13 @@ a marker* if it has `=== RUN   `, `=== RETRY `, `--- PASS: `, `--- FAIL: `, `---
 The summary then ends with a note such as `A marker may be hidden in lines 2, 5-6.`, and
 `hidden_markers` has the same numbers.
 
+## Limits
+- A marker that a test prints directly is taken as real, and can pass another test.
+- Tests that share a name are one test.
+- A report that's cut off between tests looks complete.
+- The search for hidden markers misses one after output that begins with four spaces. It also points
+  out a directly printed line that only quotes one.
+
 ## How it's checked
 Proved, for every report:
 - **Markers.** The lines make up the report byte for byte, split at each LF. A line is read as a tag,
@@ -105,7 +112,7 @@ Proved, for every report:
 
 The proofs start at the bytes that were read, and end at the bytes given to standard output. They
 cover runs that end, so not running out of memory or a panic, and they take the format and the
-guesses in NOTES.md as right.
+rules in NOTES.md as right.
 
 Only tested:
 - The rest of the text: the summary with its note of hidden markers, the headings, which heading a
