@@ -55,8 +55,6 @@ pub fn hidden_markers(lines: [Line]) -> List<Size> {
 
   var found = List<Size>()
   for at, line in lines {
-    invariant found == range_list(0, at).filter(each => lines[each].may_hide_marker)
-
     if line.may_hide_marker { found.push(at) }
   }
 

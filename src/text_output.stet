@@ -28,11 +28,15 @@ pub fn print(lines: [Line], history: History, tests: [Test]) {
   prove io.printed()
     == top.bytes
       + sections.flat_map(section => section_page(section, lines, history, possible_lines))
+
+  // Every page was made, so the proof can name them all.
   prove every section in sections {
     section_page(section, lines, history, possible_lines) returns _
   }
 
   spec pages = sections.map(section => section_page(section, lines, history, possible_lines))
+
+  // The text is the summary and then those pages, so its rows are theirs.
   prove io.printed() == top.bytes + pages.flat_map(bytes => bytes)
   proof rows_add_up(pages, sections, lines)
   proof page.rows_of_both(top.bytes, pages.flat_map(bytes => bytes))

@@ -386,6 +386,7 @@ fn Tracker.end(edit self, ids: [AttemptId], ending: Ending, at: Size) {
   if ids.is_empty() { return }
 
   for done, id in @open {
+    // Subtests are ended from their parents down, and never the other way.
     invariant ends_nothing_above(ids, old @attempts, @attempts)
     invariant every k in @open[..done] {
       if not ids.has(k) { ends_with_its_parent(k, old @attempts, @attempts) }
