@@ -5,7 +5,8 @@ None.
 
 ## Rules that must always hold
 1. A test is never reported as passed without a finishing marker of its own.
-2. Every line of the report comes out exactly once, byte for byte.
+2. Every line of the report comes out exactly once, byte for byte. The exception is an excerpt
+   (`--failures` or `--test`), which leaves lines out on request and shows none twice.
 3. If several tests could have written a line, all of them are named.
 4. A successful retry never erases the earlier failure.
 5. Every test that a crash left unfinished is named.
@@ -15,6 +16,11 @@ None.
    every such line is named.
 8. Once a worker has moved on, the attempts known to be on it own no later line, and a test that it
    left unfinished is never plainly passed.
+9. An excerpt shows every line that a chosen attempt could have written, once, byte for byte, and
+   names all the possible owners of each line that it shows.
+10. `--failures` leaves a line out only if it has possible owners, they all passed or were skipped,
+    and it's neither a crash nor a line that may hide a marker.
+11. An excerpt has the same verdicts and exit code as the full text.
 
 ## Other rules
 - The format is the one that legacy/ writes.
@@ -65,3 +71,6 @@ None.
   or moved on.
 - The text output keeps a line's bytes, including color codes, and adds a newline to a last line that
   has none. Headings replace a name's control characters, and both outputs replace its invalid UTF-8.
+- `--test` compares NAME with a name's bytes in the report, and not with what a heading shows. The
+  next argument is the NAME even if it begins with a dash, and a `/` at its end is part of it.
+- A NAME that chooses nothing is an error even if `--failures` or another NAME chooses something.
