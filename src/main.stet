@@ -1,19 +1,39 @@
 import cli
 import io
+import system
 import ./analysis { Analysis }
 import ./comparison
+import ./excerpt { Choice }
 import ./json_output
 import ./old_reader { OldReader }
+import ./report { Name }
 import ./text_output
 
 // Splits a test report into a transcript for each test, even if the tests ran in parallel.
 data Options {
-  report: cli.FileOrDash?,  // the report, or standard input if there's none
-  json: Bool,               // print JSON
-  compare: Bool,            // list where the old Go reader disagrees, and exit with 1 if it does
-} where not (json and compare), "--compare has no JSON form"
+  report: cli.FileOrDash?,   // the report, or standard input if there's none
+  json: Bool,                // print JSON
+  compare: Bool,             // list where the old Go reader disagrees, and exit with 1 if it does
+  tests: List<cli.AnyText>,  // print an excerpt with this test and its subtests
+}
+  where not (json and compare), "--compare has no JSON form",
+    tests.is_empty() or not (json or compare), "--test doesn't go with --json or --compare"
 
-Options is cli.Cli { report as "REPORT" }
+Options is cli.Cli { report as "REPORT", tests as "--test NAME" }
+
+// Returns what to show, if an excerpt was asked for.
+fn Options.choice(self) -> Choice? {
+  if @tests.is_empty() { return none }
+  Choice { names: Set.of(@tests.map(name => system.raw_name_bytes(name.text()))) }
+}
+
+type UnknownTest { name: Name }
+
+UnknownTest is Shown {
+  fn text(self) -> LogLine {
+    "no such test: {system.unquoted_line(system.decode_file_name(@name))}"
+  }
+}
 
 fn run(options: Options) -> u8 {
   claim io.Reader.read_all.calls.size <= 1
@@ -32,7 +52,7 @@ fn run(options: Options) -> u8 {
     }
   }
 
-  claim if succeeds and not options.json and not options.compare {
+  claim if succeeds and not options.json and not options.compare and options.choice() is none {
     any io.Reader.read_all(_, _) returned input {
       io.printed() is some(text)
         and text_output.shows_each_line_once(text, analysis.analyze(input).lines)
@@ -52,6 +72,9 @@ fn run(options: Options) -> u8 {
       add(json_output.encode(lines, history, tests))
       add("\n")
     })
+  } else if options.choice() is some(choice) {
+    if choice.unknown_name(history.attempts) is some(name) { fail UnknownTest { name } }
+    text_output.print_excerpt(choice, lines, history, tests)
   } else {
     text_output.print(lines, history, tests)
   }
@@ -60,7 +83,7 @@ fn run(options: Options) -> u8 {
 }
 
 fn main() -> u8 {
-  // The exit code is the report's, or 2 if it couldn't be read or printed.
+  // The exit code is the report's, or 2 if it couldn't be read or printed, or lacks a named test.
   claim every run(_) returned code { result == code }
   claim if run failed _ { result == 2 }
 

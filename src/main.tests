@@ -291,3 +291,66 @@ test "a test that its worker moved on from gets no late result, and no later cra
     expect run_command("", input: input) == CommandResult { exit_code: 1, stdout }
   })
 }
+
+test "--test shows a test and its subtests, with the whole report's exit code" with scenarios {
+  input = """
+    starting
+    [w1] === RUN   Cart
+    [w2] === RUN   Cartel
+    one
+    two
+    [w1]     === RUN   Cart/coupon
+    three
+    [w1]     --- SKIP: Cart/coupon (0.00s)
+    [w2] --- FAIL: Cartel (0.01s)
+    four
+    [w1] --- PASS: Cart (0.02s)
+    [w2] === RUN   Tax
+    [w2] --- PASS: Tax (0.01s)
+
+    """
+  stdout = """
+    4 tests: 2 passed, 1 failed, 1 skipped
+      passed           Cart
+      failed           Cartel
+      skipped          Cart/coupon
+
+    == Cart (started on w1 at line 2): passed
+     2 | [w1] === RUN   Cart
+     4 ? one
+     5 ? two
+    10 | four
+    11 | [w1] --- PASS: Cart (0.02s)
+
+    == Cart/coupon (started on w1 at line 6): skipped
+     6 | [w1]     === RUN   Cart/coupon
+     7 ? three
+     8 | [w1]     --- SKIP: Cart/coupon (0.00s)
+
+    Lines shown: 8 of 13
+
+    """
+  with_tool(() => {
+    expected = CommandResult { exit_code: 1, stdout }
+    expect run_command("--test Cart", input: input) == expected
+    expect run_command("--test Cart/coupon --test Cart --test Cart", input: input) == expected
+  })
+}
+
+test "the first NAME that chooses nothing is an error" with scenarios {
+  input = "=== RUN   Cart\n--- PASS: Cart (0.01s)\n"
+  name = each("Tax", "Car", "cart", "Cart/", "Cart/x", "", "--json", "a \"b\"")
+  with_tool(() => {
+    expect run_command("--test Cart --test '{name}' --test Also", input: input)
+      == CommandResult { exit_code: 2, stderr: "untangle: no such test: {name}\n" }
+  })
+}
+
+test "an excerpt doesn't go with --json or --compare" with scenarios {
+  arguments = "--test A {each("--json", "--compare")}"
+  with_tool(() => {
+    result = run_command(arguments, input: "=== RUN   A\n--- FAIL: A (0.01s)\n")
+    expect result.exit_code == 2 and result.stdout == ""
+    expect result.stderr.contains("with --json or --compare")
+  })
+}

@@ -7,7 +7,7 @@ pub type Page { pub readonly bytes: List<u8> }
 
 pub spec fn ends_a_line(text: [u8]) -> Bool { text.size == 0 or text[text.size - 1] == '\n' }
 
-// What a reader gets by keeping only the lines that begin like " 12 |".
+// What a reader gets by keeping only the lines that begin like " 12 |" or " 12 ?".
 pub spec fn rows_in(text: [u8]) -> List<List<u8>> {
   opaque
   text.parts('\n').filter(part => is_row(part))
@@ -15,13 +15,15 @@ pub spec fn rows_in(text: [u8]) -> List<List<u8>> {
 
 pub spec fn is_row(text: [u8]) -> Bool {
   any bar, byte in text {
-    byte == '|' and every at in 0..bar { text[at] is ' ' | '0'..='9' }
+    byte is '|' | '?' and every at in 0..bar { text[at] is ' ' | '0'..='9' }
   }
 }
 
 // The row for line `at`: its number, and its bytes up to the LF.
-pub spec fn row(at: Int, line: [u8], number_width: Int) -> List<u8> {
-  signed_decimal(at + 1).pad_start(number_width, ' ') + " | " + (line.strip_suffix("\n") else line)
+pub spec fn row(at: Int, line: [u8], number_width: Int, is_doubtful: Bool) -> List<u8> {
+  signed_decimal(at + 1).pad_start(number_width, ' ')
+    + (if is_doubtful { " ? " } else { " | " })
+    + (line.strip_suffix("\n") else line)
 }
 
 pub fn Page.new() -> Page {
@@ -39,15 +41,15 @@ pub fn Page.add_note(edit self, note: Str) {
   @bytes.push('\n')
 }
 
-pub fn Page.add_row(edit self, at: Size, line: [u8], number_width: Size) {
+pub fn Page.add_row(edit self, at: Size, line: [u8], number_width: Size, is_doubtful: Bool) {
   proved require every k in 0..line.size - 1 { line[k] != '\n' }
-  claim rows_in(@bytes) == rows_in(old @bytes) + [row(at, line, number_width)]
+  claim rows_in(@bytes) == rows_in(old @bytes) + [row(at, line, number_width, is_doubtful)]
 
   number = "{wording.line_number(at)}".pad_start(number_width)
-  prove row(at, line, number_width)[number.size + 1] == '|'
-  proof one_more_line(@bytes, row(at, line, number_width))
+  prove row(at, line, number_width, is_doubtful)[number.size + 1] is '|' | '?'
+  proof one_more_line(@bytes, row(at, line, number_width, is_doubtful))
   @bytes.extend(number)
-  @bytes.extend(" | ")
+  @bytes.extend(if is_doubtful { " ? " } else { " | " })
   @bytes.extend(line.strip_suffix("\n") else line)
   @bytes.push('\n')
 }

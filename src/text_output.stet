@@ -1,7 +1,8 @@
 // The output for people: a summary, and then every line of the report under its owners.
-part proofs/text_output
+part excerpt_output, proofs/text_output
 
 import io
+import ./excerpt { Choice }
 import ./history { Attempt, AttemptId, History }
 import ./page { Page }
 import ./report { Line }
@@ -17,7 +18,7 @@ pub fn print(lines: [Line], history: History, tests: [Test]) {
     io.printed() is some(text) and shows_each_line_once(text, lines)
   }
 
-  top = summary(history, tests, report.hidden_markers(lines))
+  top = summary(history, tests, tests, report.hidden_markers(lines))
   sections = transcripts.sections(history.owners)
   possible_lines = transcripts.possible_lines(history)
   io.with_stdout(add => {
@@ -60,18 +61,19 @@ pub spec fn are_single_lines(lines: [Line]) -> Bool {
 
 spec fn row_for(at: Int, lines: [Line]) -> List<u8> {
   if 0 <= at < lines.size {
-    page.row(at, lines[at].bytes, signed_decimal(lines.size).size)
+    page.row(at, lines[at].bytes, signed_decimal(lines.size).size, is_doubtful: false)
   } else {
     []
   }
 }
 
-fn summary(history: History, tests: [Test], hidden_markers: [Size]) -> Page {
+// The totals count all the tests, and those that are `listed` get a row.
+fn summary(history: History, tests: [Test], listed: [Test], hidden_markers: [Size]) -> Page {
   claim page.rows_in(result.bytes).is_empty()
 
   var out = Page()
   out.add_note(totals(tests))
-  for each in tests { out.add_note(verdict_row(each, history.attempts)) }
+  for each in listed { out.add_note(verdict_row(each, history.attempts)) }
   for crash in history.crashes {
     who = if crash.worker is some(worker) { "Worker {worker}" } else { "The runner" }
     out.add_note("")
@@ -107,7 +109,7 @@ fn section_page(
   for done, at in section.lines {
     invariant page.rows_in(out.bytes) == section.lines[..done].map(each => row_for(each, lines))
 
-    out.add_row(at, lines[at].bytes, number_width)
+    out.add_row(at, lines[at].bytes, number_width, is_doubtful: false)
   }
 
   if section.owners is [id] {

@@ -11,12 +11,17 @@ cmp output "$samples/parallel.expected.txt"
 # Output that's lost mustn't look like a passing run.
 if test -w /dev/full; then
   printf '=== RUN   A\n--- PASS: A (0.0s)\n' > passing
-  for option in '' --json --compare; do
+  for option in '' --json --compare --test=A; do
     status=0
     "$PROGRAM" $option passing > /dev/full 2> errors || status=$?
     test "$status" = 2
   done
 fi
+
+# A name needn't be UTF-8, and is matched by its bytes.
+printf '=== RUN   A\376\n--- PASS: A\376 (0.0s)\n=== RUN   A\377\n--- PASS: A\377 (0.0s)\n' > binary
+"$PROGRAM" --test "$(printf 'A\377')" binary > output
+test "$(grep -a -o '^[0-9] |' output | tr -d '\n')" = '3 |4 |'
 
 # Writes 100,000 passing tests of ten lines each, running on $1 workers.
 generate() {

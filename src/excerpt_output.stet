@@ -1,0 +1,38 @@
+// The excerpt for a CI log: a shorter summary, and then just the lines that were asked for.
+part of text_output
+
+pub fn print_excerpt(choice: Choice, lines: [Line], history: History, tests: [Test]) {
+  proved require are_single_lines(lines) and history.owners.size == lines.size
+
+  listed =
+    tests.filter(each => each.verdict is not :passed | :skipped or choice.names_test(each.name))
+  top = summary(history, tests, listed, report.hidden_markers(lines))
+  sections = excerpt.sections(choice, history)
+  bottom = footer(sections.sum(section => section.lines.size), lines.size)
+  io.with_stdout(add => {
+    add(top.bytes)
+    for section in sections { add(excerpt_page(section, lines, history)) }
+    add(bottom.bytes)
+  })
+}
+
+fn excerpt_page(section: excerpt.Section, lines: [Line], history: History) -> List<u8> {
+  proved require are_single_lines(lines)
+
+  var out = Page()
+  out.add_note("")
+  out.add_note("== {heading([section.attempt], history.attempts)}")
+  number_width = "{lines.size}".size
+  for at in section.lines {
+    out.add_row(at, lines[at].bytes, number_width, history.is_uncertain(at))
+  }
+
+  out.bytes
+}
+
+fn footer(shown: Size, total: Size) -> Page {
+  var out = Page()
+  out.add_note("")
+  out.add_note("Lines shown: {shown.with_commas()} of {total.with_commas()}")
+  out
+}
