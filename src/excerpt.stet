@@ -7,7 +7,14 @@ import ./transcripts
 pub data Choice { names: Set<Name> }
 
 // The lines that are shown under an attempt's heading.
-pub data Section { attempt: AttemptId, lines: List<Size> }
+pub data Section {
+  attempt: AttemptId,
+  lines: List<Size>,
+  shown_above: List<Size>,  // The attempt's other lines, which are in earlier sections.
+}
+
+// An attempt that could have written these lines of a section that isn't its own.
+pub data OtherOwner { attempt: AttemptId, lines: List<Size> }
 
 pub fn Choice.names_test(self, name: Name) -> Bool { not @names_for(name).is_empty() }
 
@@ -38,7 +45,23 @@ pub fn sections(choice: Choice, history: History) -> List<Section> {
   homes: List<AttemptId?> = history.owners.map(ids => ids.first_where(id => is_chosen[id]))
   possible_lines = transcripts.possible_lines(history)
   ids = List.filled_by(is_chosen.size, id => AttemptId(id))
-  ids
-    .filter(id => is_chosen[id])
-    .map(id => Section { attempt: id, lines: possible_lines[id].filter(at => homes[at] == id) })
+  ids.filter(id => is_chosen[id]).map(id => Section {
+    attempt: id,
+    lines: possible_lines[id].filter(at => homes[at] == id),
+    shown_above: possible_lines[id].filter(at => homes[at] != id),
+  })
+}
+
+// Returns the other attempts that could have written some of the section, in the order they began.
+pub fn Section.other_owners(self, history: History) -> List<OtherOwner> {
+  var lines = Map<AttemptId, List<Size>>()
+  for at in @lines {
+    for id in history.owners[at] {
+      if id != @attempt { lines.get_or_insert(id, []).push(at) }
+    }
+  }
+
+  var others = lines.map((id, own) => OtherOwner { attempt: id, lines: own })
+  others.sort_by(other => other.attempt)
+  others
 }

@@ -27,6 +27,16 @@ fn excerpt_page(section: excerpt.Section, lines: [Line], history: History) -> Li
     out.add_row(at, lines[at].bytes, number_width, history.is_uncertain(at))
   }
 
+  if not section.shown_above.is_empty() {
+    out.add_note("It may also have written {wording.lines(section.shown_above)}, shown above.")
+  }
+
+  for other in section.other_owners(history) {
+    noun = if other.lines.size == 1 { "Line" } else { "Lines" }
+    owner = label(history.attempts[other.attempt])
+    out.add_note("{noun} {wording.line_numbers(other.lines)} may be from {owner}.")
+  }
+
   out.bytes
 }
 

@@ -321,11 +321,13 @@ test "--test shows a test and its subtests, with the whole report's exit code" w
      5 ? two
     10 | four
     11 | [w1] --- PASS: Cart (0.02s)
+    Lines 4-5 may be from Cartel (started on w2 at line 3).
 
     == Cart/coupon (started on w1 at line 6): skipped
      6 | [w1]     === RUN   Cart/coupon
      7 ? three
      8 | [w1]     --- SKIP: Cart/coupon (0.00s)
+    Line 7 may be from Cartel (started on w2 at line 3).
 
     Lines shown: 8 of 13
 
@@ -352,5 +354,48 @@ test "an excerpt doesn't go with --json or --compare" with scenarios {
     result = run_command(arguments, input: "=== RUN   A\n--- FAIL: A (0.01s)\n")
     expect result.exit_code == 2 and result.stdout == ""
     expect result.stderr.contains("with --json or --compare")
+  })
+}
+
+test "an excerpt shows a shared line once, and each of its owners points to it" with scenarios {
+  input = """
+    [w1] === RUN   A
+    [w2] === RUN   A
+    [w3] === RUN   B
+    slow
+    [w3] --- PASS: B (0.01s)
+    --- FAIL: A (0.01s)
+
+    """
+  stdout = """
+    2 tests: 1 passed, 1 failed
+      failed           A (interrupted, then interrupted, then failed)
+      passed           B
+
+    == A (started on w1 at line 1): interrupted, with no finishing marker of its own
+    1 | [w1] === RUN   A
+    4 ? slow
+    6 ? --- FAIL: A (0.01s)
+    Lines 4, 6 may be from A (started on w2 at line 2).
+    Line 4 may be from B (started on w3 at line 3).
+    Line 6 may be from A (unmatched marker at line 6).
+
+    == A (started on w2 at line 2): interrupted, with no finishing marker of its own
+    2 | [w2] === RUN   A
+    It may also have written lines 4, 6, shown above.
+
+    == B (started on w3 at line 3): passed
+    3 | [w3] === RUN   B
+    5 | [w3] --- PASS: B (0.01s)
+    It may also have written line 4, shown above.
+
+    == A (unmatched marker at line 6): failed
+    It may also have written line 6, shown above.
+
+    Lines shown: 6 of 6
+
+    """
+  with_tool(() => {
+    expect run_command("--test B --test A", input: input) == CommandResult { exit_code: 1, stdout }
   })
 }

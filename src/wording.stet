@@ -12,6 +12,14 @@ pub fn line(at: Size) -> Text { "line {line_number(at)}" }
 pub fn lines(ascending: [Size]) -> Text {
   claim not result.bytes.has('\n')
 
+  noun = if ascending.size == 1 { "line" } else { "lines" }
+  "{noun} {line_numbers(ascending)}"
+}
+
+// Just the numbers, as in "2, 5-7".
+pub fn line_numbers(ascending: [Size]) -> Text {
+  claim not result.bytes.has('\n')
+
   var ranges = List<Text>(), from = 0
   for index, at in ascending {
     if ascending.get(index + 1) == at + 1 { continue }
@@ -20,8 +28,7 @@ pub fn lines(ascending: [Size]) -> Text {
     from = index + 1
   }
 
-  noun = if ascending.size == 1 { "line" } else { "lines" }
-  "{noun} {ranges.join(", ")}"
+  ranges.join(", ")
 }
 
 expect lines([0]) == "line 1"
