@@ -1,20 +1,24 @@
 // Picks the attempts and the lines that an excerpt shows.
 import ./history { Attempt, AttemptId, History }
-import ./report { Name }
+import ./report { Line, Name }
 import ./transcripts
 
 // What the reader asked to see.
-pub data Choice { names: Set<Name> }
+pub data Choice { failures: Bool, names: Set<Name> }
 
-// The lines that are shown under an attempt's heading.
+// The lines that are shown under one heading.
 pub data Section {
-  attempt: AttemptId,
+  attempt: AttemptId?,  // None for "Other lines".
   lines: List<Size>,
-  shown_above: List<Size>,  // The attempt's other lines, which are in earlier sections.
+  shown_above: List<Size> = [],  // The attempt's other lines, which are in earlier sections.
 }
 
 // An attempt that could have written these lines of a section that isn't its own.
 pub data OtherOwner { attempt: AttemptId, lines: List<Size> }
+
+fn Choice.has(self, attempt: Attempt) -> Bool {
+  (@failures and attempt.outcome() is :failed | :interrupted) or @names_test(attempt.name)
+}
 
 pub fn Choice.names_test(self, name: Name) -> Bool { not @names_for(name).is_empty() }
 
@@ -37,19 +41,34 @@ fn Choice.names_for(self, name: Name) -> List<Name> {
   found
 }
 
-// Returns a section for each chosen attempt, in the order that they began.
-pub fn sections(choice: Choice, history: History) -> List<Section> {
-  is_chosen = history.attempts.map(attempt => choice.names_test(attempt.name))
+// Returns a section for each chosen attempt, in the order that they began, and then any other
+// lines.
+pub fn sections(choice: Choice, lines: [Line], history: History) -> List<Section> {
+  is_chosen = history.attempts.map(attempt => choice.has(attempt))
 
   // Each line goes under the first of its owners that's chosen.
   homes: List<AttemptId?> = history.owners.map(ids => ids.first_where(id => is_chosen[id]))
   possible_lines = transcripts.possible_lines(history)
   ids = List.filled_by(is_chosen.size, id => AttemptId(id))
-  ids.filter(id => is_chosen[id]).map(id => Section {
+  var all = ids.filter(id => is_chosen[id]).map(id => Section {
     attempt: id,
     lines: possible_lines[id].filter(at => homes[at] == id),
     shown_above: possible_lines[id].filter(at => homes[at] != id),
   })
+
+  if choice.failures {
+    other_lines = List
+      .filled_by(lines.size, at => Size(at))
+      .filter(at => homes[at] is none and may_explain_a_failure(lines[at], history.owners[at]))
+    if not other_lines.is_empty() { all.push(Section { attempt: none, lines: other_lines }) }
+  }
+
+  all
+}
+
+// A build error belongs to no test, and a crash can come while only tests that passed are open.
+fn may_explain_a_failure(line: Line, owners: [AttemptId]) -> Bool {
+  line.event is :crash or line.may_hide_marker or owners.is_empty()
 }
 
 // Returns the other attempts that could have written some of the section, in the order they began.

@@ -1,4 +1,4 @@
-fn naming(name: Str) -> Choice { Choice { names: Set.of([copy name.bytes]) } }
+fn naming(name: Str) -> Choice { Choice { failures: false, names: Set.of([copy name.bytes]) } }
 
 test "a name chooses its test and all that's below it" {
   expect naming("A/x").names_test(each("A/x", "A/x/", "A/x/y/z").bytes)

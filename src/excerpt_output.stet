@@ -7,7 +7,7 @@ pub fn print_excerpt(choice: Choice, lines: [Line], history: History, tests: [Te
   listed =
     tests.filter(each => each.verdict is not :passed | :skipped or choice.names_test(each.name))
   top = summary(history, tests, listed, report.hidden_markers(lines))
-  sections = excerpt.sections(choice, history)
+  sections = excerpt.sections(choice, lines, history)
   bottom = footer(sections.sum(section => section.lines.size), lines.size)
   io.with_stdout(add => {
     add(top.bytes)
@@ -19,9 +19,10 @@ pub fn print_excerpt(choice: Choice, lines: [Line], history: History, tests: [Te
 fn excerpt_page(section: excerpt.Section, lines: [Line], history: History) -> List<u8> {
   proved require are_single_lines(lines)
 
+  title = if section.attempt is some(id) { heading([id], history.attempts) } else { "Other lines" }
   var out = Page()
   out.add_note("")
-  out.add_note("== {heading([section.attempt], history.attempts)}")
+  out.add_note("== {title}")
   number_width = "{lines.size}".size
   for at in section.lines {
     out.add_row(at, lines[at].bytes, number_width, history.is_uncertain(at))

@@ -14,17 +14,20 @@ data Options {
   report: cli.FileOrDash?,   // the report, or standard input if there's none
   json: Bool,                // print JSON
   compare: Bool,             // list where the old Go reader disagrees, and exit with 1 if it does
+  failures: Bool,            // print an excerpt with the attempts that failed or were interrupted
   tests: List<cli.AnyText>,  // print an excerpt with this test and its subtests
 }
   where not (json and compare), "--compare has no JSON form",
+    not failures or not (json or compare), "--failures doesn't go with --json or --compare",
     tests.is_empty() or not (json or compare), "--test doesn't go with --json or --compare"
 
 Options is cli.Cli { report as "REPORT", tests as "--test NAME" }
 
 // Returns what to show, if an excerpt was asked for.
 fn Options.choice(self) -> Choice? {
-  if @tests.is_empty() { return none }
-  Choice { names: Set.of(@tests.map(name => system.raw_name_bytes(name.text()))) }
+  if not @failures and @tests.is_empty() { return none }
+  names = Set.of(@tests.map(name => system.raw_name_bytes(name.text())))
+  Choice { failures: @failures, names }
 }
 
 type UnknownTest { name: Name }

@@ -4,6 +4,7 @@ import server/scenarios { CommandResult, run_command }
 
 const sample: Str = embed "../samples/parallel.txt"
 const expected_text: Str = embed "../samples/parallel.expected.txt"
+const expected_failures: Str = embed "../samples/parallel.failures.txt"
 
 fn with_tool(scene: fn()) {
   scenarios.run(main, autostart: false, files: [("sample", sample)], scene)
@@ -342,14 +343,15 @@ test "--test shows a test and its subtests, with the whole report's exit code" w
 test "the first NAME that chooses nothing is an error" with scenarios {
   input = "=== RUN   Cart\n--- PASS: Cart (0.01s)\n"
   name = each("Tax", "Car", "cart", "Cart/", "Cart/x", "", "--json", "a \"b\"")
+  also = each("", "--failures")
   with_tool(() => {
-    expect run_command("--test Cart --test '{name}' --test Also", input: input)
+    expect run_command("{also} --test Cart --test '{name}' --test Also", input: input)
       == CommandResult { exit_code: 2, stderr: "untangle: no such test: {name}\n" }
   })
 }
 
 test "an excerpt doesn't go with --json or --compare" with scenarios {
-  arguments = "--test A {each("--json", "--compare")}"
+  arguments = "{each("--test A", "--failures")} {each("--json", "--compare")}"
   with_tool(() => {
     result = run_command(arguments, input: "=== RUN   A\n--- FAIL: A (0.01s)\n")
     expect result.exit_code == 2 and result.stdout == ""
@@ -396,6 +398,104 @@ test "an excerpt shows a shared line once, and each of its owners points to it" 
 
     """
   with_tool(() => {
-    expect run_command("--test B --test A", input: input) == CommandResult { exit_code: 1, stdout }
+    expected = CommandResult { exit_code: 1, stdout }
+    expect run_command("--test B --test A", input: input) == expected
+    expect run_command("--test B --failures --test A", input: input) == expected
+    expect run_command("--failures --test B", input: input) == expected
+  })
+}
+
+test "--failures shows what went wrong in the sample, even if a retry made up for it"
+    with scenarios {
+  with_tool(() => {
+    expect run_command("--failures sample")
+      == CommandResult { exit_code: 1, stdout: expected_failures }
+  })
+}
+
+test "--failures shows no line of a run that passed" with scenarios {
+  input = """
+    [w1] === RUN   A
+    [w2] === RUN   B
+    hello
+    [w1] --- PASS: A (0.01s)
+    [w2] --- SKIP: B (0.00s)
+
+    """
+  stdout = """
+    2 tests: 1 passed, 1 skipped
+
+    Lines shown: 0 of 5
+
+    """
+  with_tool(() => {
+    expect run_command("--failures", input: input) == CommandResult { exit_code: 0, stdout }
+  })
+}
+
+test "--failures shows a line that may hide a marker, with its owners" with scenarios {
+  input = """
+    [w1] === RUN   A
+    [w1] --- FAIL: A (0.01s)
+    [w1] === RETRY A
+    [w2] === RUN   B
+    hello
+    bye[w3] !!! CRASH: killed
+    [w1] --- PASS: A (0.01s)
+    [w2] --- PASS: B (0.01s)
+    done
+
+    """
+  stdout = """
+    2 tests: 1 passed, 1 passed on retry
+      passed on retry  A (failed, then passed)
+
+    A marker may be hidden in line 6.
+
+    == A (started on w1 at line 1): failed
+    1 | [w1] === RUN   A
+    2 | [w1] --- FAIL: A (0.01s)
+
+    == Other lines
+    6 ? bye[w3] !!! CRASH: killed
+    9 | done
+    Line 6 may be from A (retried on w1 at line 3).
+    Line 6 may be from B (started on w2 at line 4).
+
+    Lines shown: 4 of 9
+
+    """
+  with_tool(() => {
+    expect run_command("--failures", input: input) == CommandResult { exit_code: 4, stdout }
+  })
+}
+
+test "--failures shows a build error" with scenarios {
+  input = """
+    cart.go:7: undefined: tax
+    !!! CRASH: build failed
+
+    """
+  stdout = """
+    No tests
+
+    The runner crashed at line 2
+
+    == Other lines
+    1 | cart.go:7: undefined: tax
+    2 | !!! CRASH: build failed
+
+    Lines shown: 2 of 2
+
+    """
+  with_tool(() => {
+    expect run_command("--failures", input: input) == CommandResult { exit_code: 1, stdout }
+  })
+}
+
+test "--failures counts the lines of an empty report" with scenarios {
+  with_tool(() => {
+    expect run_command("--failures")
+      == CommandResult { exit_code: 1, stdout: "No tests\n\nLines shown: 0 of 0\n" }
   })
 }

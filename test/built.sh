@@ -11,7 +11,7 @@ cmp output "$samples/parallel.expected.txt"
 # Output that's lost mustn't look like a passing run.
 if test -w /dev/full; then
   printf '=== RUN   A\n--- PASS: A (0.0s)\n' > passing
-  for option in '' --json --compare --test=A; do
+  for option in '' --json --compare --failures --test=A; do
     status=0
     "$PROGRAM" $option passing > /dev/full 2> errors || status=$?
     test "$status" = 2
