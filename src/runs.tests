@@ -3,6 +3,7 @@
 import random
 import ./analysis
 import ./comparison
+import ./excerpt
 import ./history { History, Outcome }
 import ./old_reader { OldReader }
 import ./old_writer { Action, OldWriter, Step }
@@ -241,6 +242,19 @@ test "a test that went wrong, and never passed after that, is still failing" (se
     expect tests.any(
       each => each.name == real.name.bytes and each.verdict is :failed | :interrupted
     )
+  }
+}
+
+test "--failures has all that a bad attempt really wrote, whichever tags are lost" (seed: u64) {
+  run = simulate_run(seed, each(2, 4), each(Tags.kept, Tags.some_lost))
+  found = analysis.analyze(run.report())
+  choice = excerpt.Choice { failures: true, names: Set() }
+  shown = excerpt.sections(choice, found.lines, found.history).flat_map(each => copy each.lines)
+  for at, line in run.lines {
+    went_well = line.writer is some(writer) and run.attempts[writer].outcome is :passed | :skipped
+    if line.step.action is :crash or (line.writer is not none and not went_well) {
+      expect shown.has(at)
+    }
   }
 }
 

@@ -48,6 +48,17 @@ test "$(cat status)" = 141
 "$PROGRAM" --json parallel > output
 test "$(grep -o '"number":' output | wc -l)" -eq 1000000
 
+# An excerpt leaves out a run that passed, and has each line of one in which every test failed.
+test "$("$PROGRAM" --failures parallel | tail -n 1)" = 'Lines shown: 0 of 1,000,000'
+test "$("$PROGRAM" --test Test7_1 parallel | tail -n 1)" = 'Lines shown: 70 of 1,000,000'
+sed 's/PASS/FAIL/' parallel > failing
+status=0
+"$PROGRAM" --failures failing > output || status=$?
+test "$status" = 1
+test "$(tail -n 1 output)" = 'Lines shown: 1,000,000 of 1,000,000'
+grep '^ *[0-9]* [|?] ' output | sort -n | cut -c 11- | cmp - failing
+test "$(grep -c '^Lines .* may be from ' output)" = $((6250 * 15))
+
 # Half of the messages may hide a marker, and each is named.
 sed 's/^printed/x!!! CRASH: /' parallel > hiding
 status=0
