@@ -23,6 +23,19 @@ pub fn analyze(input: [u8]) -> Analysis {
 
   claim every at in 0..result.lines.size { keeps_any_failure(result, at) }
 
+  // Every owner is an attempt, and one that failed is among the owners of each FAIL marker.
+  claim every ids in result.history.owners {
+    every id in ids { id < result.history.attempts.size }
+  }
+
+  claim every at, line in result.lines {
+    if line.event is :finish(_, :failed) {
+      any id in result.history.owners[at] {
+        result.history.attempts[id].ending is :finished(:failed, _)
+      }
+    }
+  }
+
   // Once a worker has moved on, the attempts known to be on it own no later line, and a test that
   // it left unfinished is never plainly passed.
   claim no_owner_was_left_behind(result.lines, result.history)

@@ -1,6 +1,10 @@
 // Picks the attempts and the lines that an excerpt shows.
+part excerpt_rules, proofs/excerpt
+
+import ./analysis
 import ./history { Attempt, AttemptId, History }
 import ./report { Line, Name }
+import ./tracker
 import ./transcripts
 
 // What the reader asked to see.
@@ -17,13 +21,22 @@ pub data Section {
 pub data OtherOwner { attempt: AttemptId, lines: List<Size> }
 
 fn Choice.has(self, attempt: Attempt) -> Bool {
+  claim result == is_chosen(attempt, self)
+
   (@failures and attempt.outcome() is :failed | :interrupted) or @names_test(attempt.name)
 }
 
-pub fn Choice.names_test(self, name: Name) -> Bool { not @names_for(name).is_empty() }
+pub fn Choice.names_test(self, name: Name) -> Bool {
+  claim result == any wanted in @names { is_named_by(name, wanted) }
+
+  not @names_for(name).is_empty()
+}
 
 // Returns the first of the names that chooses no attempt.
 pub fn Choice.unknown_name(self, attempts: [Attempt]) -> Name? {
+  claim result == @names.keys()
+    .first_where(wanted => attempts.all(attempt => not is_named_by(attempt.name, wanted)))
+
   known = Set.of(attempts.flat_map(attempt => @names_for(attempt.name)))
   @names.keys().first_where(name => not known.has(name))
 }
@@ -31,8 +44,16 @@ pub fn Choice.unknown_name(self, attempts: [Attempt]) -> Name? {
 // Returns the names that choose this test. Its own name and those above it are looked up, so that
 // a long list of names costs no more than a short one.
 fn Choice.names_for(self, name: Name) -> List<Name> {
+  claim every wanted: Name {
+    result.has(wanted) == (@names.has(wanted) and is_named_by(name, wanted))
+  }
+
   var found = List<Name>()
   for end in 0..name.size + 1 {
+    invariant every wanted: Name {
+      found.has(wanted) == (wanted.size < end and @names.has(wanted) and is_named_by(name, wanted))
+    }
+
     if (end == name.size or name[end] == '/') and @names.has(name[..end]) {
       found.push(name[..end])
     }
@@ -44,25 +65,54 @@ fn Choice.names_for(self, name: Name) -> List<Name> {
 // Returns a section for each chosen attempt, in the order that they began, and then any other
 // lines.
 pub fn sections(choice: Choice, lines: [Line], history: History) -> List<Section> {
-  is_chosen = history.attempts.map(attempt => choice.has(attempt))
+  proved require has_owners_for(history, lines)
+  claim every section in result { has_its_lines(section, choice, lines, history) }
+  claim every id, attempt in history.attempts {
+    is_chosen(attempt, choice) == any section in result { section.attempt == id }
+  }
+
+  claim is_permutation(in_order(result), shown_lines(choice, lines, history))
+
+  chosen = history.attempts.map(attempt => choice.has(attempt))
 
   // Each line goes under the first of its owners that's chosen.
-  homes: List<AttemptId?> = history.owners.map(ids => ids.first_where(id => is_chosen[id]))
+  homes: List<AttemptId?> = history.owners.map(ids => ids.first_where(id => chosen[id]))
+  prove every at in 0..lines.size { homes[at] == first_chosen_owner(at, choice, history) }
   possible_lines = transcripts.possible_lines(history)
-  ids = List.filled_by(is_chosen.size, id => AttemptId(id))
-  var all = ids.filter(id => is_chosen[id]).map(id => Section {
+  prove every id, own in possible_lines {
+    tracker.is_ascending(own) and every at: Size {
+      own.has(at) == (at < lines.size and history.owners[at].has(id))
+    }
+  }
+
+  ids = List.filled_by(chosen.size, id => AttemptId(id))
+  var all = ids.filter(id => chosen[id]).map(id => Section {
     attempt: id,
     lines: possible_lines[id].filter(at => homes[at] == id),
     shown_above: possible_lines[id].filter(at => homes[at] != id),
   })
 
+  prove every section in all { tracker.is_ascending(section.lines) }
+  prove every section in all {
+    section.attempt is not none and every at: Size {
+      section.lines.has(at) == (at < lines.size and homes[at] == section.attempt)
+    }
+  }
+
+  prove every section in all { has_its_lines(section, choice, lines, history) }
+  prove every id, attempt in history.attempts {
+    is_chosen(attempt, choice) == any section in all { section.attempt == id }
+  }
+
   if choice.failures {
     other_lines = List
       .filled_by(lines.size, at => Size(at))
       .filter(at => homes[at] is none and may_explain_a_failure(lines[at], history.owners[at]))
+    prove has_its_lines(Section { attempt: none, lines: other_lines }, choice, lines, history)
     if not other_lines.is_empty() { all.push(Section { attempt: none, lines: other_lines }) }
   }
 
+  proof each_line_comes_once(all, choice, lines, history)
   all
 }
 
@@ -73,6 +123,17 @@ fn may_explain_a_failure(line: Line, owners: [AttemptId]) -> Bool {
 
 // Returns the other attempts that could have written some of the section, in the order they began.
 pub fn Section.other_owners(self, history: History) -> List<OtherOwner> {
+  claim every at in @lines {
+    every id in history.owners[at] {
+      id == @attempt or any other in result { other.attempt == id and other.lines.has(at) }
+    }
+  }
+
+  claim every other in result {
+    other.attempt != @attempt
+      and every at in other.lines { @lines.has(at) and history.owners[at].has(other.attempt) }
+  }
+
   var lines = Map<AttemptId, List<Size>>()
   for at in @lines {
     for id in history.owners[at] {
@@ -81,6 +142,7 @@ pub fn Section.other_owners(self, history: History) -> List<OtherOwner> {
   }
 
   var others = lines.map((id, own) => OtherOwner { attempt: id, lines: own })
+  prove every other in others { other.attempt != @attempt }
   others.sort_by(other => other.attempt)
   others
 }

@@ -62,6 +62,14 @@ fn run(options: Options) -> u8 {
     }
   }
 
+  claim if succeeds and options.choice() is some(choice) {
+    any io.Reader.read_all(_, _) returned input {
+      found = analysis.analyze(input)
+      io.printed() is some(text)
+        and text_output.shows_what_was_chosen(text, choice, found.lines, found.history)
+    }
+  }
+
   input = io.reader_or_stdin(options.report?.path()).read_all()
   Analysis { lines, history, tests, status } = analysis.analyze(input)
   if options.compare {

@@ -185,7 +185,7 @@ spec fn are_crash_lines(crashes: [Crash], lines: [Line], count: Int) -> Bool {
   }
 }
 
-spec fn is_ascending(ids: [AttemptId]) -> Bool {
+pub spec fn is_ascending(ids: [AttemptId]) -> Bool {
   every k, id in ids {
     every earlier in 0..k { ids[earlier] < id }
   }

@@ -56,11 +56,38 @@ pub fn sections(owners: [List<AttemptId>]) -> List<Section> {
   all
 }
 
+pub spec fn names_no_owner_twice(history: History) -> Bool {
+  every ids in history.owners { ids.all_distinct(id => id) }
+}
+
 // Returns, for each attempt, every line that it could have written.
 pub fn possible_lines(history: History) -> List<List<Size>> {
+  claim result.size == history.attempts.size
+  claim if names_no_owner_twice(history) {
+    every id, own in result {
+      own == range_list(0, history.owners.size).filter(at => history.owners[at].has(id))
+    }
+  }
+
   var lines = List.filled(history.attempts.size, List<Size>())
   for at, owners in history.owners {
-    for id in owners { lines[id].push(at) }
+    invariant if names_no_owner_twice(history) {
+      every id, own in lines {
+        own == range_list(0, at).filter(each => history.owners[each].has(id))
+      }
+    }
+
+    spec before = lines
+    for done, id in owners {
+      invariant lines.size == before.size
+      invariant if names_no_owner_twice(history) {
+        every k, own in lines {
+          own == if owners[..done].has(k) { before[k] + [at] } else { before[k] }
+        }
+      }
+
+      lines[id].push(at)
+    }
   }
 
   lines

@@ -19,3 +19,27 @@ proof fn rows_add_up(pages: [List<u8>], sections: [Section], lines: [Line]) {
     page.rows_of_both(pages[..last].flat_map(bytes => bytes), pages[last])
   }
 }
+
+proof fn excerpt_rows_add_up(
+  pages: [List<u8>],
+  sections: [excerpt.Section],
+  lines: [Line],
+  history: History,
+) {
+  require pages.size == sections.size
+  require every k, bytes in pages {
+    page.ends_a_line(bytes)
+      and page.rows_in(bytes) == sections[k].lines.map(at => excerpt_row(at, lines, history))
+  }
+
+  decreases pages.size
+  claim page.ends_a_line(pages.flat_map(bytes => bytes))
+  claim page.rows_in(pages.flat_map(bytes => bytes))
+    == excerpt.in_order(sections).map(at => excerpt_row(at, lines, history))
+
+  if pages.size > 0 {
+    last = pages.size - 1
+    excerpt_rows_add_up(pages[..last], sections[..last], lines, history)
+    page.rows_of_both(pages[..last].flat_map(bytes => bytes), pages[last])
+  }
+}
