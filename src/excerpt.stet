@@ -99,6 +99,7 @@ pub fn sections(choice: Choice, lines: [Line], history: History) -> List<Section
     }
   }
 
+  // So each chosen attempt has a section, with the lines that the rules give it.
   prove every section in all { has_its_lines(section, choice, lines, history) }
   prove every id, attempt in history.attempts {
     is_chosen(attempt, choice) == any section in all { section.attempt == id }
@@ -139,6 +140,11 @@ pub fn Section.other_owners(self, history: History) -> List<OtherOwner> {
     for id in history.owners[at] {
       if id != @attempt { lines.get_or_insert(id, []).push(at) }
     }
+  }
+
+  // This step keeps the proof of the second claim quick.
+  prove every id, own in lines {
+    id != @attempt and every at in own { @lines.has(at) and history.owners[at].has(id) }
   }
 
   var others = lines.map((id, own) => OtherOwner { attempt: id, lines: own })

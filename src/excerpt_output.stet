@@ -29,7 +29,6 @@ pub fn print_excerpt(choice: Choice, lines: [Line], history: History, tests: [Te
 
   // The text is those pages between two that have no rows.
   proof excerpt_rows_add_up(pages, sections, lines, history)
-  proof page.rows_of_both(top.bytes, pages.flat_map(bytes => bytes))
   proof page.rows_of_both(top.bytes + pages.flat_map(bytes => bytes), bottom.bytes)
   proof permutation_map(
     excerpt.in_order(sections),

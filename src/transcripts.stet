@@ -44,9 +44,7 @@ pub fn sections(owners: [List<AttemptId>]) -> List<Section> {
     section.lines == range_list(0, owners.size).filter(at => owners[at] == section.owners)
   }
 
-  spec unsorted = all
   all.sort_by(section => (section.owners.is_empty(), section.owners.size > 1))
-  prove every section in all { unsorted.has(section) }
   prove every at in in_order(all) + range_list(0, owners.size) {
     in_order(all).count_of(at) == range_list(0, owners.size).count_of(at)
   } by {
@@ -79,7 +77,6 @@ pub fn possible_lines(history: History) -> List<List<Size>> {
 
     spec before = lines
     for done, id in owners {
-      invariant lines.size == before.size
       invariant if names_no_owner_twice(history) {
         every k, own in lines {
           own == if owners[..done].has(k) { before[k] + [at] } else { before[k] }

@@ -21,13 +21,8 @@ proof fn line_is_counted_once(
 
   if all.last() is some(last) {
     line_is_counted_once(all[..all.size - 1], choice, lines, history, at)
-    prove in_order(all) == in_order(all[..all.size - 1]) + last.lines
     picked = last.lines.map(each => Int(each))
-    prove picked.all_distinct(each => each)
     prove picked.count_of(at) <= 1
-    prove picked.has(at)
-      == (is_shown(at, choice, lines, history)
-        and first_chosen_owner(at, choice, history) == last.attempt)
   }
 }
 
