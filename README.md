@@ -10,6 +10,8 @@ The build needs Go 1.23 or later and a C compiler. Ship the whole of out/.
 
     stet release -o out/untangle
     out/untangle samples/parallel.txt
+    out/untangle --failures samples/parallel.txt
+    out/untangle --test TestSync samples/parallel.txt
     out/untangle --json < samples/parallel.txt
     out/untangle --compare samples/parallel.txt
 
@@ -45,10 +47,48 @@ exits with 0 if they agree and 1 if they don't. Otherwise the exit code is:
 |-|-|
 | 0 | Every test passed or was skipped. |
 | 1 | A test failed or was interrupted, something crashed, or there were no tests. |
-| 2 | An option was wrong, the report couldn't be read, or the output couldn't be written. |
+| 2 | An option was wrong, a `--test` chose nothing, the report couldn't be read, or the output couldn't be written. |
 | 3 | Nothing is still failing, but a test needed a retry. |
 | 4 | It would be 0 or 3, but a line may hide a marker. |
 | 141 | The output went to a pipe that closed early, as with `head`. |
+
+## Excerpts
+Two options choose attempts, and print an excerpt for a CI log in place of the full text. They can
+be used together, but not with `--json` or `--compare`. The exit code is still the whole report's.
+- `--failures` chooses every attempt that failed or was interrupted, even if a retry made up for it.
+- `--test NAME` chooses every attempt at NAME and at its subtests, and may be repeated.
+
+`out/untangle --failures samples/parallel.txt` prints [this](samples/parallel.failures.txt),
+shortened here:
+
+    4 tests: 1 passed on retry, 1 failed, 2 interrupted
+      passed on retry  TestCart (failed, then passed)
+      interrupted      TestSync
+      interrupted      TestSync/upload
+      failed           TestTax
+
+    == TestCart (started on w1 at line 2): failed
+     2 | [w1] === RUN   TestCart
+     5 ? connection reset
+     6 | [w1]     want 5, got 6
+     7 | [w1] --- FAIL: TestCart (0.02s)
+    Line 5 may be from TestSync/upload (started on w2 at line 4).
+
+    == TestSync/upload (started on w2 at line 4): interrupted by the crash at line 9
+     4 | [w2]     === RUN   TestSync/upload
+     9 | [w2] !!! CRASH: signal: killed
+    It may also have written line 5, shown above.
+
+    == Other lines
+     1 | starting 2 workers
+
+    Lines shown: 10 of 13
+
+The summary is the whole report's, but lists a test that passed or was skipped only if `--test`
+chose it. The chosen attempts follow in the order that they began, each with every line that it
+could have written and that isn't shown above. A `?` marks a line with several possible owners, and
+the notes name the others. `--failures` adds "Other lines" for any crash, line that may hide a marker
+or line with no possible owner that's still not shown.
 
 ## The format
 Any line may begin with a worker's tag, such as `[w2] `. One UTF-8 byte order mark before that, at the
@@ -78,6 +118,8 @@ The summary then ends with a note such as `A marker may be hidden in lines 2, 5-
 - A report that's cut off between tests looks complete.
 - The search for hidden markers misses one after output that begins with four spaces. It also points
   out a directly printed line that only quotes one.
+- `--failures` leaves out a message whose possible owners all passed or were skipped. That can be a
+  dead worker's untagged stack trace, if it follows the crash line while only such tests are open.
 
 ## How it's checked
 Proved, for every report:
@@ -105,8 +147,14 @@ Proved, for every report:
   own never gives 0. One whose tests all finished, with no failure, retry, crash or line that may
   hide a marker, does, if any began. With 3, each FAIL marker is followed by a retry and a pass. A
   report with a line that may hide a marker never gives 0 or 3.
-- **The text** that's printed has one numbered row for each line, with its bytes, and nothing else
+- **The full text** that's printed has one numbered row for each line, with its bytes, and nothing else
   that begins like a row.
+- **An excerpt** that's printed has one numbered row, with its bytes, for each line that a chosen
+  attempt could have written, and with `--failures` for each crash, line that may hide a marker and
+  line with no possible owner. It has no other rows, and a row has `?` just when its line has several
+  possible owners. So `--failures` leaves out no FAIL marker, and no line that a failed or
+  interrupted attempt could have written. Exactly the possible owners of each row are found for its
+  heading and notes. Printing their names is only tested.
 - **The JSON** that's printed reads back with each line once, in order, with its bytes and owners,
   and with every verdict, outcome and crash, and exactly the lines that may hide a marker.
 
@@ -117,6 +165,8 @@ rules in NOTES.md as right.
 Only tested:
 - The rest of the text: the summary with its note of hidden markers, the headings, which heading a
   row is under, and "may also have written". Each is checked on generated reports.
+- The rest of an excerpt: its summary and verdicts, the headings, the order of sections and rows, the
+  notes and the count. The whole of it is compared with a slow model on generated reports.
 - The rest of the JSON: names, and an attempt's fields other than its outcome.
 - The options, which file is read, and exit codes 2 and 141.
 - `--compare`, and all of the Go code.
@@ -127,8 +177,9 @@ Only tested:
   markers are lost too. A run that went wrong isn't green when every marker that shows it is hidden.
 
 The report is held in memory. A million lines from 16 workers take under a second and about 400 MB,
-or 700 MB as JSON. Each line takes time for every test that's open, even if it has one owner: a
-million lines from 1,000 workers take 3 s, and 40,000 tests that are all open at once take 10 to 20 s.
+or 700 MB as JSON. With `--failures` they take half as long if few tests fail, and about a second if
+all of them do. Each line takes time for every test that's open, even if it has one owner: a million
+lines from 1,000 workers take 3 s, and 40,000 tests that are all open at once take 10 to 20 s.
 Memory and output grow too if lines are untagged, since each names them all. A test on an unknown
 worker stays open if it goes silent or is only suspected of a crash, and 400 tests that stayed open
 among 40,000 made 400 MB of text.
