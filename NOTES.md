@@ -1,7 +1,10 @@
 # Notes
 
 ## Open questions about the spec
-None.
+- Should a known failure make the run red if one of its attempts was interrupted, with no crash? The
+  ticket goes by the verdict, so today `Tax (interrupted, then failed) [known]` can exit with 3. That's
+  so even if the earlier attempt is still open on another worker when the report ends, which may mean
+  that the run was cut short.
 
 ## Rules that must always hold
 1. A test is never reported as passed without a finishing marker of its own.
@@ -21,6 +24,10 @@ None.
 10. `--failures` leaves a line out only if it has possible owners, they all passed or were skipped,
     and it's neither a crash nor a line that may hide a marker.
 11. An excerpt has the same verdicts and exit code as the full text.
+12. A known failure, which is a test that `--known` covers and whose verdict is "failed", is still
+    reported as failed, and a run that has one never exits with 0.
+13. A crash, an interrupted test, or a failed test that no `--known` covers makes the exit code 1,
+    except under `--compare`.
 
 ## Other rules
 - The format is the one that legacy/ writes.
@@ -38,7 +45,9 @@ None.
   test whose start has a tag.
 - A retry on one worker doesn't replace an attempt that's still open on another, since that attempt
   may yet fail. The test is "interrupted".
-- A successful retry has an exit code of its own, so CI can choose whether it fails the build.
+- Successful retries and known failures share an exit code, so CI can choose whether they fail the
+  build.
+- A run whose only failures are known exits with 4, and not 3, if a line may hide a marker (rule 7).
 - A report needs no end marker, so one that's cut off between tests can exit with 0.
 - The cost of many tests that are open at once, which README.md gives, is accepted.
 - A marker has to begin its line, after any byte order mark, tag and indent. It's a message if it's
@@ -71,6 +80,8 @@ None.
   or moved on.
 - The text output keeps a line's bytes, including color codes, and adds a newline to a last line that
   has none. Headings replace a name's control characters, and both outputs replace its invalid UTF-8.
-- `--test` compares NAME with a name's bytes in the report, and not with what a heading shows. The
-  next argument is the NAME even if it begins with a dash, and a `/` at its end is part of it.
-- A NAME that chooses nothing is an error even if `--failures` or another NAME chooses something.
+- `--test` and `--known` compare NAME with a name's bytes in the report, and not with what a heading
+  shows. The next argument is the NAME even if it begins with a dash, and a `/` at its end is part of
+  it.
+- A `--test` that chooses nothing is an error even if `--failures` or another `--test` chooses
+  something.
