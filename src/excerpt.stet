@@ -3,6 +3,7 @@ part excerpt_rules, proofs/excerpt
 
 import ./analysis
 import ./history { Attempt, AttemptId, History }
+import ./naming { is_named_by }
 import ./report { Line, Name }
 import ./tracker
 import ./transcripts
@@ -29,7 +30,7 @@ fn Choice.has(self, attempt: Attempt) -> Bool {
 pub fn Choice.names_test(self, name: Name) -> Bool {
   claim result == any wanted in @names { is_named_by(name, wanted) }
 
-  not @names_for(name).is_empty()
+  not naming.covering(name, @names).is_empty()
 }
 
 // Returns the first of the names that chooses no attempt.
@@ -37,29 +38,8 @@ pub fn Choice.unknown_name(self, attempts: [Attempt]) -> Name? {
   claim result == @names.keys()
     .first_where(wanted => attempts.all(attempt => not is_named_by(attempt.name, wanted)))
 
-  known = Set.of(attempts.flat_map(attempt => @names_for(attempt.name)))
+  known = Set.of(attempts.flat_map(attempt => naming.covering(attempt.name, @names)))
   @names.keys().first_where(name => not known.has(name))
-}
-
-// Returns the names that choose this test. Its own name and those above it are looked up, so that
-// a long list of names costs no more than a short one.
-fn Choice.names_for(self, name: Name) -> List<Name> {
-  claim every wanted: Name {
-    result.has(wanted) == (@names.has(wanted) and is_named_by(name, wanted))
-  }
-
-  var found = List<Name>()
-  for end in 0..name.size + 1 {
-    invariant every wanted: Name {
-      found.has(wanted) == (wanted.size < end and @names.has(wanted) and is_named_by(name, wanted))
-    }
-
-    if (end == name.size or name[end] == '/') and @names.has(name[..end]) {
-      found.push(name[..end])
-    }
-  }
-
-  found
 }
 
 // Returns a section for each chosen attempt, in the order that they began, and then any other

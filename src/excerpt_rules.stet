@@ -1,10 +1,6 @@
 // What an excerpt has to show. It shares no code with what picks the lines.
 part of excerpt
 
-pub spec fn is_named_by(name: Name, wanted: Name) -> Bool {
-  name == wanted or name.starts_with(wanted + "/")
-}
-
 pub spec fn is_chosen(attempt: Attempt, choice: Choice) -> Bool {
   opaque
   (choice.failures and attempt.ending is not :finished(:passed | :skipped, _))
