@@ -9,7 +9,8 @@ import ./verdicts { Status, Test }
 
 pub data Analysis { lines: List<Line>, history: History, tests: List<Test>, status: Status }
 
-pub fn analyze(input: [u8]) -> Analysis {
+// The `known` names only bear on the status.
+pub fn analyze(input: [u8], known: Set<Name> = Set()) -> Analysis {
   claim result.lines == report.parse(input)
   claim result.history == tracker.track(result.lines)
   claim result.tests == verdicts.judge(result.history.attempts)
@@ -47,12 +48,13 @@ pub fn analyze(input: [u8]) -> Analysis {
       and every_start_has_its_own_finish(result.lines, result.history)
   }
 
-  // One that exits with 3 has no crash, and each FAIL marker is followed by a retry that passed.
+  // One that exits with 3 has no crash, and each FAIL marker is a covered test's, or is followed by
+  // a retry that passed.
   claim if result.status.exit_code == 3 {
     every at, line in result.lines {
       line.event is not :crash
         and if line.event is :finish(name, :failed) {
-          passes_on_retry_after(at, name, result.lines)
+          verdicts.is_covered(name, known) or passes_on_retry_after(at, name, result.lines)
         }
     }
   }
@@ -62,9 +64,10 @@ pub fn analyze(input: [u8]) -> Analysis {
     every line in result.lines { not report.could_hide_a_marker(line) }
   }
 
-  // It exits with 1 just when there's a crash, a test that's still failing, or no test. Otherwise
-  // it's 4 if a marker may be hidden, 3 if a test needed a retry, and else 0.
-  claim result.status.exit_code == exit_code_for(result.lines, result.tests)
+  // It exits with 1 just when there's a crash, an interrupted test, a failed one that isn't
+  // covered, or no test. Otherwise it's 4 if a marker may be hidden, 3 if a test failed or needed a
+  // retry, and else 0.
+  claim result.status.exit_code == exit_code_for(result.lines, result.tests, known)
 
   claim if is_clean_run(result.lines, result.history.attempts) { result.status.exit_code == 0 }
 
@@ -72,7 +75,7 @@ pub fn analyze(input: [u8]) -> Analysis {
   history = tracker.track(lines)
   tests = verdicts.judge(history.attempts)
   may_hide_marker = lines.any(line => line.may_hide_marker)
-  status = verdicts.status(tests, not history.crashes.is_empty(), may_hide_marker)
+  status = verdicts.status(tests, not history.crashes.is_empty(), may_hide_marker, known)
   prove if status.exit_code == 0 { every_start_has_its_own_finish(lines, history) } by {
     starts_are_paired(lines, history)
   }
@@ -90,11 +93,11 @@ pub fn analyze(input: [u8]) -> Analysis {
   analysis
 }
 
-spec fn exit_code_for(lines: [Line], tests: [Test]) -> Int {
+spec fn exit_code_for(lines: [Line], tests: [Test], known: Set<Name>) -> Int {
   if tests.size == 0 or any line in lines { line.event is :crash } { return 1 }
-  if any each in tests { each.verdict is :failed | :interrupted } { return 1 }
+  if any each in tests { verdicts.makes_the_run_red(each, known) } { return 1 }
   if any line in lines { report.could_hide_a_marker(line) } { return 4 }
-  if any each in tests { each.verdict is :passed_on_retry } { 3 } else { 0 }
+  if any each in tests { each.verdict is :passed_on_retry | :failed } { 3 } else { 0 }
 }
 
 spec fn finishes(line: Line, name: Name, finish: Finish) -> Bool {

@@ -499,3 +499,60 @@ test "--failures counts the lines of an empty report" with scenarios {
       == CommandResult { exit_code: 1, stdout: "No tests\n\nLines shown: 0 of 0\n" }
   })
 }
+
+test "--known changes only the exit code of --json" with scenarios {
+  input = "=== RUN   Tax\n--- FAIL: Tax (0.02s)\n"
+  stdout = [
+    `{"tests":[{"name":"Tax","verdict":"failed","attempts":[0]}],"attempts":[{"name":"Tax",`,
+    `"start":"run","outcome":"failed","ended_at":2,"lines":[1,2],"uncertain_lines":[]}],`,
+    `"crashes":[],"hidden_markers":[],"lines":[{"number":1,"owners":[0],`,
+    `"text":"=== RUN   Tax\n"},{"number":2,"owners":[0],"text":"--- FAIL: Tax (0.02s)\n"}]}`,
+    "\n",
+  ].join("")
+  with_tool(() => {
+    expect run_command("--json --known Tax", input: input) == CommandResult { exit_code: 3, stdout }
+    expect run_command("--json", input: input) == CommandResult { exit_code: 1, stdout }
+  })
+}
+
+test "a known test may pass, and a known NAME may cover nothing" with scenarios {
+  input = "=== RUN   Tax\n--- PASS: Tax (0.02s)\n"
+  stdout = """
+    1 test: 1 passed
+      passed           Tax
+
+    == Tax (started at line 1): passed
+    1 | === RUN   Tax
+    2 | --- PASS: Tax (0.02s)
+
+    """
+  with_tool(() => {
+    expect run_command("--known Tax --known Gone", input: input)
+      == CommandResult { exit_code: 0, stdout }
+  })
+}
+
+const tax_fails = """
+  [w1] === RUN   Cart
+  [w2] === RUN   Tax
+  [w2]     want 5, got 6
+  [w2] --- FAIL: Tax (0.02s)
+  [w1] --- PASS: Cart (0.03s)
+
+  """
+
+test "a known NAME that's only like a failed test's changes nothing" with scenarios {
+  name = each("Ta", "tax", "Tax/", "Tax/x", "", "--json", "Cart")
+  with_tool(() => {
+    result = run_command("--known '{name}'", input: tax_fails)
+    expect result.exit_code == 1 and result == run_command("", input: tax_fails)
+  })
+}
+
+test "--known doesn't go with --compare" with scenarios {
+  with_tool(() => {
+    result = run_command("--known Tax --compare", input: tax_fails)
+    expect result.exit_code == 2 and result.stdout == ""
+    expect result.stderr.contains("--known doesn't go with --compare")
+  })
+}

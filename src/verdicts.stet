@@ -1,5 +1,6 @@
 // Gives each test one verdict, from all of its attempts.
 import ./history { Attempt, AttemptId }
+import ./naming
 import ./report { Name }
 
 pub table Verdict | label: Str {
@@ -132,16 +133,38 @@ fn needed_a_retry(attempt: Attempt) -> Bool {
   }
 }
 
+pub spec fn is_covered(name: Name, known: Set<Name>) -> Bool {
+  any wanted in known { naming.is_named_by(name, wanted) }
+}
+
+// An interrupted test is never a known failure, since the run may have been cut short.
+pub fn Test.is_known_failure(self, known: Set<Name>) -> Bool {
+  claim result == (@verdict is :failed and is_covered(@name, known))
+
+  @verdict is :failed and not naming.covering(@name, known).is_empty()
+}
+
+pub spec fn makes_the_run_red(judged: Test, known: Set<Name>) -> Bool {
+  judged.verdict is :interrupted
+    or (judged.verdict is :failed and not is_covered(judged.name, known))
+}
+
 pub table Status  | exit_code: u8 {
   passed          | 0
   not_passed      | 1
   passed_on_retry | 3
+  known_failures  | 3
   in_doubt        | 4
 }
 
 // A run with no tests hasn't passed. Nor has one with a crash, which may have kept some from
 // starting. A hidden marker could be a failure or a crash, so it leaves a run in doubt at best.
-pub fn status(tests: [Test], had_crash: Bool, may_hide_marker: Bool) -> Status {
+pub fn status(
+  tests: [Test],
+  had_crash: Bool,
+  may_hide_marker: Bool,
+  known: Set<Name> = Set(),
+) -> Status {
   // Only a run in which nothing went wrong exits with 0.
   claim (result.exit_code == 0)
     == (not had_crash
@@ -149,24 +172,28 @@ pub fn status(tests: [Test], had_crash: Bool, may_hide_marker: Bool) -> Status {
       and tests.size > 0
       and every each in tests { each.verdict is :passed | :skipped })
 
-  // It exits with 3 if the only trouble was put right by retries.
+  // It exits with 3 if the only trouble was known failures, or was put right by retries.
   claim (result.exit_code == 3)
     == (not had_crash
       and not may_hide_marker
-      and (any each in tests { each.verdict is :passed_on_retry })
-      and every each in tests { each.verdict is not :failed | :interrupted })
+      and (any each in tests { each.verdict is :passed_on_retry | :failed })
+      and every each in tests { not makes_the_run_red(each, known) })
 
   // It exits with 4 if only a hidden marker keeps it from those two, and otherwise with 1.
   claim (result.exit_code == 4)
     == (not had_crash
       and may_hide_marker
       and tests.size > 0
-      and every each in tests { each.verdict is not :failed | :interrupted })
+      and every each in tests { not makes_the_run_red(each, known) })
 
-  if had_crash or tests.is_empty() or tests.any(each => each.verdict is :failed | :interrupted) {
+  has_new_trouble =
+    tests.any(each => each.verdict is :failed | :interrupted and not each.is_known_failure(known))
+  if had_crash or tests.is_empty() or has_new_trouble {
     :not_passed
   } else if may_hide_marker {
     :in_doubt
+  } else if tests.any(each => each.verdict is :failed) {
+    :known_failures
   } else if tests.any(each => each.verdict is :passed_on_retry) {
     :passed_on_retry
   } else {
