@@ -1,7 +1,13 @@
 // The excerpt for a CI log: a shorter summary, and then just the lines that were asked for.
 part of text_output
 
-pub fn print_excerpt(choice: Choice, lines: [Line], history: History, tests: [Test]) {
+pub fn print_excerpt(
+  choice: Choice,
+  lines: [Line],
+  history: History,
+  tests: [Test],
+  known: Set<Name>,
+) {
   proved require are_single_lines(lines) and excerpt.has_owners_for(history, lines)
   claim if succeeds {
     io.printed() is some(text) and shows_what_was_chosen(text, choice, lines, history)
@@ -9,7 +15,7 @@ pub fn print_excerpt(choice: Choice, lines: [Line], history: History, tests: [Te
 
   listed =
     tests.filter(each => each.verdict is not :passed | :skipped or choice.names_test(each.name))
-  top = summary(history, tests, listed, report.hidden_markers(lines))
+  top = summary(history, tests, listed, known, report.hidden_markers(lines))
   sections = excerpt.sections(choice, lines, history)
   bottom = footer(sections.sum(section => section.lines.size), lines.size)
   io.with_stdout(add => {

@@ -96,9 +96,9 @@ fn run(options: Options) -> u8 {
     })
   } else if options.choice() is some(choice) {
     if choice.unknown_name(history.attempts) is some(name) { fail UnknownTest { name } }
-    text_output.print_excerpt(choice, lines, history, tests)
+    text_output.print_excerpt(choice, lines, history, tests, known)
   } else {
-    text_output.print(lines, history, tests)
+    text_output.print(lines, history, tests, known)
   }
 
   status.exit_code

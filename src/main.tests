@@ -556,3 +556,187 @@ test "--known doesn't go with --compare" with scenarios {
     expect result.stderr.contains("--known doesn't go with --compare")
   })
 }
+
+test "a known failure is marked in the summary, and is still reported as failed" with scenarios {
+  stdout = """
+    2 tests: 1 passed, 1 failed
+      passed           Cart
+      failed           Tax [known]
+
+    == Cart (started on w1 at line 1): passed
+    1 | [w1] === RUN   Cart
+    5 | [w1] --- PASS: Cart (0.03s)
+
+    == Tax (started on w2 at line 2): failed
+    2 | [w2] === RUN   Tax
+    3 | [w2]     want 5, got 6
+    4 | [w2] --- FAIL: Tax (0.02s)
+
+    """
+  with_tool(() => {
+    expect run_command("--known Tax", input: tax_fails) == CommandResult { exit_code: 3, stdout }
+  })
+}
+
+test "a known NAME covers neither a longer name nor its parent" with scenarios {
+  input = """
+    === RUN   Tax
+    --- FAIL: Tax (0.02s)
+    === RUN   TaxRate
+    --- FAIL: TaxRate (0.01s)
+    === RUN   Sync
+        === RUN   Sync/upload
+        --- FAIL: Sync/upload (0.01s)
+    --- FAIL: Sync (0.01s)
+
+    """
+  stdout = """
+    4 tests: 4 failed
+      failed           Tax [known]
+      failed           TaxRate
+      failed           Sync
+      failed           Sync/upload [known]
+
+    == Tax (started at line 1): failed
+    1 | === RUN   Tax
+    2 | --- FAIL: Tax (0.02s)
+
+    == TaxRate (started at line 3): failed
+    3 | === RUN   TaxRate
+    4 | --- FAIL: TaxRate (0.01s)
+
+    == Sync (started at line 5): failed
+    5 | === RUN   Sync
+    8 | --- FAIL: Sync (0.01s)
+
+    == Sync/upload (started at line 6): failed
+    6 |     === RUN   Sync/upload
+    7 |     --- FAIL: Sync/upload (0.01s)
+
+    """
+  with_tool(() => {
+    expect run_command("--known Tax --known Sync/upload", input: input)
+      == CommandResult { exit_code: 1, stdout }
+  })
+}
+
+test "a known NAME covers its subtests, and --failures still shows them" with scenarios {
+  input = """
+    [w1] === RUN   Sync
+    [w2] === RUN   Cart
+    [w1]     === RUN   Sync/upload
+    connection reset
+    [w1]     --- FAIL: Sync/upload (0.01s)
+    [w1] --- FAIL: Sync (0.01s)
+    [w2] --- PASS: Cart (0.03s)
+    [w1] === RETRY Sync
+    [w1]     no server
+    [w1] --- FAIL: Sync (0.01s)
+
+    """
+  stdout = """
+    3 tests: 1 passed, 2 failed
+      failed           Sync (failed, then failed) [known]
+      failed           Sync/upload [known]
+
+    == Sync (started on w1 at line 1): failed
+     1 | [w1] === RUN   Sync
+     6 | [w1] --- FAIL: Sync (0.01s)
+
+    == Sync/upload (started on w1 at line 3): failed
+     3 | [w1]     === RUN   Sync/upload
+     4 ? connection reset
+     5 | [w1]     --- FAIL: Sync/upload (0.01s)
+    Line 4 may be from Cart (started on w2 at line 2).
+
+    == Sync (retried on w1 at line 8): failed
+     8 | [w1] === RETRY Sync
+     9 | [w1]     no server
+    10 | [w1] --- FAIL: Sync (0.01s)
+
+    Lines shown: 8 of 10
+
+    """
+  with_tool(() => {
+    expect run_command("--failures --known Sync", input: input)
+      == CommandResult { exit_code: 3, stdout }
+  })
+}
+
+test "an interrupted test is never a known failure" with scenarios {
+  input = """
+    === RUN   Tax
+    --- FAIL: Tax (0.02s)
+    === RUN   Sync
+        waiting
+
+    """
+  stdout = """
+    2 tests: 1 failed, 1 interrupted
+      failed           Tax [known]
+      interrupted      Sync
+
+    == Tax (started at line 1): failed
+    1 | === RUN   Tax
+    2 | --- FAIL: Tax (0.02s)
+
+    == Sync (started at line 3): interrupted, with no finishing marker of its own
+    3 | === RUN   Sync
+    4 |     waiting
+
+    """
+  with_tool(() => {
+    expect run_command("--known Tax --known Sync", input: input)
+      == CommandResult { exit_code: 1, stdout }
+  })
+}
+
+test "a crash makes the run red, even in a known failure" with scenarios {
+  input = """
+    [w1] === RUN   Tax
+    [w1] !!! CRASH: signal: killed
+    [w2] === RETRY Tax
+    [w2] --- FAIL: Tax (0.02s)
+
+    """
+  stdout = """
+    1 test: 1 failed
+      failed           Tax (interrupted, then failed) [known]
+
+    Worker w1 crashed at line 2
+      unfinished: Tax (started on w1 at line 1)
+
+    == Tax (started on w1 at line 1): interrupted by the crash at line 2
+    1 | [w1] === RUN   Tax
+    2 | [w1] !!! CRASH: signal: killed
+
+    == Tax (retried on w2 at line 3): failed
+    3 | [w2] === RETRY Tax
+    4 | [w2] --- FAIL: Tax (0.02s)
+
+    """
+  with_tool(() => {
+    expect run_command("--known Tax", input: input) == CommandResult { exit_code: 1, stdout }
+  })
+}
+
+test "--test marks a known failure that it doesn't choose" with scenarios {
+  stdout = """
+    2 tests: 1 passed, 1 failed
+      passed           Cart
+      failed           Tax [known]
+
+    == Cart (started on w1 at line 1): passed
+    1 | [w1] === RUN   Cart
+    5 | [w1] --- PASS: Cart (0.03s)
+
+    Lines shown: 2 of 5
+
+    """
+  with_tool(() => {
+    expect run_command("--test Cart --known Tax", input: tax_fails)
+      == CommandResult { exit_code: 3, stdout }
+    expect run_command("--test Gone --known Gone", input: tax_fails)
+      == CommandResult { exit_code: 2, stderr: "untangle: no such test: Gone\n" }
+  })
+}

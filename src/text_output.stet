@@ -5,20 +5,20 @@ import io
 import ./excerpt { Choice }
 import ./history { Attempt, AttemptId, History }
 import ./page { Page }
-import ./report { Line }
+import ./report { Line, Name }
 import ./transcripts { Section }
 import ./verdicts { Test, Verdict }
 import ./wording
 
 const verdict_width = 17
 
-pub fn print(lines: [Line], history: History, tests: [Test]) {
+pub fn print(lines: [Line], history: History, tests: [Test], known: Set<Name>) {
   proved require are_single_lines(lines) and history.owners.size == lines.size
   claim if succeeds {
     io.printed() is some(text) and shows_each_line_once(text, lines)
   }
 
-  top = summary(history, tests, tests, report.hidden_markers(lines))
+  top = summary(history, tests, tests, known, report.hidden_markers(lines))
   sections = transcripts.sections(history.owners)
   possible_lines = transcripts.possible_lines(history)
   io.with_stdout(add => {
@@ -68,12 +68,18 @@ spec fn row_for(at: Int, lines: [Line]) -> List<u8> {
 }
 
 // The totals count all the tests, and those that are `listed` get a row.
-fn summary(history: History, tests: [Test], listed: [Test], hidden_markers: [Size]) -> Page {
+fn summary(
+  history: History,
+  tests: [Test],
+  listed: [Test],
+  known: Set<Name>,
+  hidden_markers: [Size],
+) -> Page {
   claim page.rows_in(result.bytes).is_empty()
 
   var out = Page()
   out.add_note(totals(tests))
-  for each in listed { out.add_note(verdict_row(each, history.attempts)) }
+  for each in listed { out.add_note(verdict_row(each, history.attempts, known)) }
   for crash in history.crashes {
     who = if crash.worker is some(worker) { "Worker {worker}" } else { "The runner" }
     out.add_note("")
@@ -134,12 +140,13 @@ fn totals(tests: [Test]) -> Text {
   "{tests.size.with_noun("test", "tests")}: {counts.join(", ")}"
 }
 
-fn verdict_row(judged: Test, attempts: [Attempt]) -> Text {
+fn verdict_row(judged: Test, attempts: [Attempt], known: Set<Name>) -> Text {
   claim not result.bytes.has('\n') and not page.is_row(result.bytes)
 
   row = "  {judged.verdict.label.pad_end(verdict_width)}{wording.name(judged.name)}"
-  if judged.attempts.size == 1 { return row }
-  "{row} ({judged.attempts.map(id => attempts[id].outcome().name).join(", then ")})"
+  mark = if judged.is_known_failure(known) { " [known]" } else { "" }
+  if judged.attempts.size == 1 { return "{row}{mark}" }
+  "{row} ({judged.attempts.map(id => attempts[id].outcome().name).join(", then ")}){mark}"
 }
 
 fn heading(owners: [AttemptId], attempts: [Attempt]) -> Text {

@@ -9,7 +9,7 @@ with Stdout, Console = FakeStdout.new()
 fn output_for(input: [u8]) -> List<u8> {
   lines = report.parse(input)
   history = tracker.track(lines)
-  print(lines, history, verdicts.judge(history.attempts))
+  print(lines, history, verdicts.judge(history.attempts), Set())
   copy Stdout.out
 }
 
@@ -227,7 +227,7 @@ test "the summary ends with every line that may hide a marker" (seed: u64) {
 fn excerpt_for(input: [u8], failures: Bool, names: [Text]) -> List<u8> {
   Analysis { lines, history, tests, .. } = analysis.analyze(input)
   choice = Choice { failures, names: Set.of(names.map(name => copy name.bytes)) }
-  print_excerpt(choice, lines, history, tests)
+  print_excerpt(choice, lines, history, tests, Set())
   replace(edit Stdout.out, [])
 }
 
