@@ -22,6 +22,11 @@ fi
 printf '=== RUN   A\376\n--- PASS: A\376 (0.0s)\n=== RUN   A\377\n--- PASS: A\377 (0.0s)\n' > binary
 "$PROGRAM" --test "$(printf 'A\377')" binary > output
 test "$(grep -a -o '^[0-9] |' output | tr -d '\n')" = '3 |4 |'
+LC_ALL=C sed 's/PASS/FAIL/' < binary > binary_failing
+status=0
+"$PROGRAM" --known "$(printf 'A\377')" binary_failing > output || status=$?
+test "$status" = 1
+test "$(grep -a -n 'known' output | cut -d : -f 1)" = 3
 
 # Writes 100,000 passing tests of ten lines each, running on $1 workers.
 generate() {
@@ -58,6 +63,19 @@ test "$status" = 1
 test "$(tail -n 1 output)" = 'Lines shown: 1,000,000 of 1,000,000'
 grep '^ *[0-9]* [|?] ' output | sort -n | cut -c 11- | cmp - failing
 test "$(grep -c '^Lines .* may be from ' output)" = $((6250 * 15))
+
+# With 10,000 known failures, one more failure still makes the run red.
+sed 's/PASS\(: Test[0-9]*0_\)/FAIL\1/' parallel > broken
+known=$(sed -n 's/.*FAIL: \([^ ]*\).*/--known=\1/p' broken)
+status=0
+"$PROGRAM" $known broken > output || status=$?
+test "$status" = 3
+test "$(head -n 1 output)" = '100,000 tests: 90,000 passed, 10,000 failed'
+test "$(grep -c '^  failed .* \[known\]$' output)" = 10000
+printf '=== RUN   New\n--- FAIL: New (0.01s)\n' >> broken
+status=0
+"$PROGRAM" --failures $known broken > output || status=$?
+test "$status" = 1
 
 # Half of the messages may hide a marker, and each is named.
 sed 's/^printed/x!!! CRASH: /' parallel > hiding
