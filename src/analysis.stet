@@ -59,7 +59,13 @@ pub fn analyze(input: [u8], known: Set<Name> = Set()) -> Analysis {
     }
   }
 
-  // Neither code is given to a report in which a message may hide a marker.
+  // Unless it exits with 1, a retry made up for all that went wrong in the tests that aren't
+  // covered.
+  claim if result.status.exit_code != 1 {
+    verdicts.only_known_trouble_is_left(result.history.attempts, known)
+  }
+
+  // Neither 0 nor 3 is given to a report in which a message may hide a marker.
   claim if result.status.exit_code is 0 | 3 {
     every line in result.lines { not report.could_hide_a_marker(line) }
   }
@@ -85,12 +91,27 @@ pub fn analyze(input: [u8], known: Set<Name> = Set()) -> Analysis {
     prove history.crashes.is_empty() and not history.attempts.is_empty()
   }
 
+  proof verdicts.no_other_trouble_is_left(tests, history.attempts, known)
   analysis = Analysis { lines, history, tests, status }
   prove every at in 0..analysis.lines.size { keeps_any_failure(analysis, at) } by {
     failure_is_kept(analysis, at)
   }
 
   analysis
+}
+
+// The harm that --known must never do is to turn a run green, or to let new trouble through.
+pub proof fn known_names_hide_nothing_new(input: [u8], known: Set<Name>) {
+  // The code stays as it was, or a 1 becomes 3 or 4 because a covered test failed.
+  claim if analyze(input) returns plain and analyze(input, known) returns found {
+    found.tests == plain.tests
+      and (found.status.exit_code == plain.status.exit_code
+        or (plain.status.exit_code == 1
+          and found.status.exit_code is 3 | 4
+          and any each in found.tests {
+            each.verdict is :failed and verdicts.is_covered(each.name, known)
+          }))
+  }
 }
 
 spec fn exit_code_for(lines: [Line], tests: [Test], known: Set<Name>) -> Int {

@@ -149,6 +149,22 @@ pub spec fn makes_the_run_red(judged: Test, known: Set<Name>) -> Bool {
     or (judged.verdict is :failed and not is_covered(judged.name, known))
 }
 
+pub spec fn only_known_trouble_is_left(attempts: [Attempt], known: Set<Name>) -> Bool {
+  opaque
+  every attempt in attempts {
+    if went_wrong(attempt) and not is_covered(attempt.name, known) {
+      any retry in attempts { retry.name == attempt.name and makes_up_for(retry, attempt) }
+    }
+  }
+}
+
+pub proof fn no_other_trouble_is_left(tests: [Test], attempts: [Attempt], known: Set<Name>) {
+  require are_judged(tests, attempts)
+  claim if every each in tests { not makes_the_run_red(each, known) } {
+    only_known_trouble_is_left(attempts, known)
+  }
+}
+
 pub table Status  | exit_code: u8 {
   passed          | 0
   not_passed      | 1
