@@ -79,6 +79,9 @@ pub fn analyze(input: [u8], known: Set<Name> = Set()) -> Analysis {
 
   lines = report.parse(input)
   history = tracker.track(lines)
+
+  // This step keeps the proof quick, by coming before the facts about verdicts.
+  prove no_owner_was_left_behind(lines, history)
   tests = verdicts.judge(history.attempts)
   may_hide_marker = lines.any(line => line.may_hide_marker)
   status = verdicts.status(tests, not history.crashes.is_empty(), may_hide_marker, known)
