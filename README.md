@@ -12,6 +12,7 @@ The build needs Go 1.23 or later and a C compiler. Ship the whole of out/.
     out/untangle samples/parallel.txt
     out/untangle --failures samples/parallel.txt
     out/untangle --test TestSync samples/parallel.txt
+    out/untangle --known TestTax samples/parallel.txt
     out/untangle --json < samples/parallel.txt
     out/untangle --compare samples/parallel.txt
 
@@ -46,11 +47,26 @@ exits with 0 if they agree and 1 if they don't. Otherwise the exit code is:
 | Code | Meaning |
 |-|-|
 | 0 | Every test passed or was skipped. |
-| 1 | A test failed or was interrupted, something crashed, or there were no tests. |
+| 1 | A test was interrupted, one failed that `--known` doesn't cover, something crashed, or there were no tests. |
 | 2 | An option was wrong, a `--test` chose nothing, the report couldn't be read, or the output couldn't be written. |
-| 3 | Nothing is still failing, but a test needed a retry. |
+| 3 | A test needed a retry or is a known failure, and nothing else is wrong. |
 | 4 | It would be 0 or 3, but a line may hide a marker. |
 | 141 | The output went to a pipe that closed early, as with `head`. |
+
+## Known failures
+`--known NAME` covers the test NAME and its subtests, as `--test` does, and may be repeated. It doesn't
+cover NAME's parent, so if that fails too, it has to be named. A NAME that covers nothing is no error.
+
+A *known failure* is a covered test whose verdict is "failed". It's still reported as failed, with all
+of its output, and its row in the summary ends with `[known]`:
+
+      failed           Tax (failed, then failed) [known]
+
+If known failures and retries are all that's wrong, the run exits with 3 in place of 1, or with 4 if a
+line may hide a marker. A crash or an interrupted test, even a covered one, still gives 1.
+
+The option works with `--failures` and `--test`, and chooses no attempt and drops none. With `--json`
+it changes only the exit code, and it doesn't go with `--compare`.
 
 ## Excerpts
 Two options choose attempts, and print an excerpt for a CI log in place of the full text. They can
@@ -120,6 +136,8 @@ The summary then ends with a note such as `A marker may be hidden in lines 2, 5-
   out a directly printed line that only quotes one.
 - `--failures` leaves out a message whose possible owners all passed or were skipped. That can be a
   dead worker's untagged stack trace, if it follows the crash line while only such tests are open.
+- `--known` goes by a test's name and verdict. So it lets a covered test through whatever it failed
+  for, and even if an earlier attempt at it was interrupted without a crash.
 
 ## How it's checked
 Proved, for every report:
@@ -145,8 +163,12 @@ Proved, for every report:
 - **Exit codes,** without `--compare`. The verdicts and the lines give 0, 1, 3 or 4 just as the
   table says. A report with a FAIL marker, a crash, or a start that has no finishing marker of its
   own never gives 0. One whose tests all finished, with no failure, retry, crash or line that may
-  hide a marker, does, if any began. With 3, each FAIL marker is followed by a retry and a pass. A
-  report with a line that may hide a marker never gives 0 or 3.
+  hide a marker, does, if any began. With 3, each FAIL marker is a covered test's, or is followed by
+  a retry and a pass. A report with a line that may hide a marker never gives 0 or 3.
+- **Known failures.** `--known` changes no verdict. It can only change the exit code from 1 to 3 or 4,
+  and only if a covered test failed. A crash, an interrupted test or a failed test that isn't covered
+  always gives 1, and so does any attempt that went wrong in a test that isn't covered, unless a retry
+  made up for it. Printing `[known]` is only tested.
 - **The full text** that's printed has one numbered row for each line, with its bytes, and nothing else
   that begins like a row.
 - **An excerpt** that's printed has one numbered row, with its bytes, for each line that a chosen
@@ -167,8 +189,10 @@ Only tested:
   row is under, and "may also have written". Each is checked on generated reports.
 - The rest of an excerpt: its summary and verdicts, the headings, the order of sections and rows, the
   notes and the count. The whole of it is compared with a slow model on generated reports.
+- The `[known]` in a row, and that `--known` changes nothing else that's printed. Text, excerpts and
+  JSON are compared with a slow model on generated reports.
 - The rest of the JSON: names, and an attempt's fields other than its outcome.
-- The options, which file is read, and exit codes 2 and 141.
+- The options and their NAMEs, which file is read, and exit codes 2 and 141.
 - `--compare`, and all of the Go code.
 - The match with the old reader, on sequential runs that are simulated and reported by the Go writer,
   and on one worker's tagged runs in which top-level tests go silent.
