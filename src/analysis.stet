@@ -79,10 +79,11 @@ pub fn analyze(input: [u8], known: Set<Name> = Set()) -> Analysis {
 
   lines = report.parse(input)
   history = tracker.track(lines)
-
-  // This step keeps the proof quick, by coming before the facts about verdicts.
-  prove no_owner_was_left_behind(lines, history)
   tests = verdicts.judge(history.attempts)
+
+  // These two steps keep the proof quick, by coming before the facts about the status.
+  prove no_owner_was_left_behind(lines, history)
+  prove no_abandoned_test_passes(lines, history.attempts, tests)
   may_hide_marker = lines.any(line => line.may_hide_marker)
   status = verdicts.status(tests, not history.crashes.is_empty(), may_hide_marker, known)
   prove if status.exit_code == 0 { every_start_has_its_own_finish(lines, history) } by {
