@@ -143,46 +143,51 @@ The summary then ends with a note such as `A marker may be hidden in lines 2, 5-
 Proved, for every report:
 - **Markers.** The lines make up the report byte for byte, split at each LF. A line is read as a tag,
   a start, a result or a crash just when it fits the grammar in
-  [src/report_rules.stet](src/report_rules.stet), and is taken to hide a marker just as said above.
+  [src/report_rules.stet](src/report_rules.stet). It's taken to hide a marker just as
+  "The format" says.
 - **Attempts.** Each start marker begins one attempt, which owns that line. An attempt is only
-  finished by a marker with its name, from no other worker, that fits no other open attempt. No
-  crash of the runner, or of a worker that either marker names, comes between the two. Any other
-  finishing marker is kept as an attempt of its own. An attempt is cut off by a crash of its worker
-  or the runner, a new start of its test, its parent's end or its worker moving on, and by nothing
-  else.
+  finished by a marker that has its name, comes from no other worker and fits no other open attempt.
+  Between its two markers, neither the runner nor a worker that they name has crashed. Any other
+  finishing marker is kept as an attempt of its own.
+- **Interruptions.** An attempt is cut off by a crash of its worker or the runner, a new start of its
+  test on what could be the same worker, its parent's end or its worker moving on, and by nothing else.
 - **Moving on.** Once a worker has moved on, the attempts known to be on it are over and own no later
-  line, and a test that it left unfinished is never plainly `passed`, or `skipped`.
+  line. A test that it left unfinished never gets the verdict `passed` or `skipped`.
 - **Owners.** A message or a crash line is given to exactly the attempts that were open, not on
   another worker and not waiting for a subtest. A finishing marker is given to those that it fits,
   and to its own attempt if it's unmatched.
-- **Crashes.** Each is listed once, with exactly the attempts that were open, could have been on that
-  worker, and never finished.
+- **Crashes.** Each is recorded once, with exactly the attempts that were open, could have been on
+  that worker, and never finished.
 - **Verdicts.** A test is `passed` only if an attempt passed and none failed or was interrupted. It's
-  `passed on retry` only if every attempt that went wrong was over by the marker of a retry that
-  passed. Every FAIL marker stays on record as a failed attempt of its test.
-- **Exit codes,** without `--compare`. The verdicts and the lines give 0, 1, 3 or 4 just as the
-  table says. A report with a FAIL marker, a crash, or a start that has no finishing marker of its
-  own never gives 0. One whose tests all finished, with no failure, retry, crash or line that may
-  hide a marker, does, if any began. With 3, each FAIL marker is a covered test's, or is followed by
-  a retry and a pass. A report with a line that may hide a marker never gives 0 or 3.
+  `passed on retry` only if it passed in a retry, and every attempt that went wrong had ended by the
+  time that retry began. Every FAIL marker stays on record as a failed attempt of its test.
+- **Exit codes,** without `--compare`. The choice among 0, 1, 3 and 4 follows the table, going by each
+  test's verdict.
+  - It's never 0 if there's a FAIL marker, a crash, or a start with no finishing marker of its own.
+  - It's 0 if tests ran and all finished, with no failure, retry, crash or line that may hide a marker.
+  - It's 3 only if each FAIL marker is a covered test's, or is followed by a retry and a pass.
+  - It's never 0 or 3 if a line may hide a marker.
 - **Known failures.** `--known` changes no verdict. It can only change the exit code from 1 to 3 or 4,
-  and only if a covered test failed. A crash, an interrupted test or a failed test that isn't covered
-  always gives 1, and so does any attempt that went wrong in a test that isn't covered, unless a retry
-  made up for it. Printing `[known]` is only tested.
+  and only if a covered test failed. A crash or the verdict `interrupted` always gives 1. So does any
+  failed or interrupted attempt at a test that isn't covered, unless a retry made up for it. But a
+  covered test whose verdict is `failed` can give 3 even if one of its attempts never finished.
 - **The full text** that's printed has one numbered row for each line, with its bytes, and nothing else
   that begins like a row.
 - **An excerpt** that's printed has one numbered row, with its bytes, for each line that a chosen
-  attempt could have written, and with `--failures` for each crash, line that may hide a marker and
-  line with no possible owner. It has no other rows, and a row has `?` just when its line has several
-  possible owners. So `--failures` leaves out no FAIL marker, and no line that a failed or
-  interrupted attempt could have written. Exactly the possible owners of each row are found for its
-  heading and notes. Printing their names is only tested.
+  attempt could have written. With `--failures` it also has one for each crash, line that may hide a
+  marker and line with no possible owner, so no FAIL marker is left out. It has no other rows. A row
+  has `?` just when its line has several possible owners, and exactly those are found for its heading
+  and notes.
 - **The JSON** that's printed reads back with each line once, in order, with its bytes and owners,
   and with every verdict, outcome and crash, and exactly the lines that may hide a marker.
 
-The proofs start at the bytes that were read, and end at the bytes given to standard output. They
-cover runs that end, so not running out of memory or a panic, and they take the format and the
-rules in NOTES.md as right.
+The proofs go from the bytes that were read to the bytes given to standard output, with these gaps:
+- In the full text and in excerpts, only the numbered rows are proved. The verdicts, owners and
+  crashes are proved as they're worked out, but printing them there is only tested.
+- They take the format and the rules in NOTES.md as right, so all of "Limits" still applies. A marker
+  that's hidden counts as a message, and a line's owners can miss its real writer. For example, if a
+  subtest's result is lost, its parent's next messages are given to the subtest alone.
+- They don't rule out stopping with an error (code 2), a panic or running out of memory.
 
 Only tested:
 - The rest of the text: the summary with its note of hidden markers, the headings, which heading a
@@ -197,8 +202,9 @@ Only tested:
 - The match with the old reader, on sequential runs that are simulated and reported by the Go writer,
   and on one worker's tagged runs in which top-level tests go silent.
 - That the rules fit what a runner does. Simulated parallel runs, with tags dropped at random, check
-  the owners, outcomes and verdicts against what really happened, and the owners when finishing
-  markers are lost too. A run that went wrong isn't green when every marker that shows it is hidden.
+  the owners, outcomes and verdicts against what really happened. When a finishing marker is lost,
+  they check the owners again from that worker's next marker on. A run that went wrong isn't green
+  when every marker that shows it is hidden behind a color code or unindented output.
 
 The report is held in memory. A million lines from 16 workers take under a second and about 400 MB,
 or 700 MB as JSON. With `--failures` they take half as long if few tests fail, and about a second if
