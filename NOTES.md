@@ -28,9 +28,13 @@
     reported as failed, and a run that has one never exits with 0.
 13. A crash, an interrupted test, or a failed test that no `--known` covers makes the exit code 1,
     except under `--compare`.
+14. However long their logged lines, workers that share a pipe get the same verdicts as with a file.
 
 ## Other rules
 - The format is the one that legacy/ writes.
+- Nothing marks a piece of a long logged line as continued, so the reader takes each as a line. A
+  piece's indent goes by its own text. It's less than its test's only if that leaves no room, about
+  a thousand subtests deep.
 - A test doesn't write while one of its subtests runs. The subtest runs on its parent's worker, and
   the parent waits.
 - One test runs twice at once only if both starts name their workers, and the workers differ.

@@ -128,12 +128,20 @@ a marker* if it has `=== RUN   `, `=== RETRY `, `--- PASS: `, `--- FAIL: `, `---
 The summary then ends with a note such as `A marker may be hidden in lines 2, 5-6.`, and
 `hidden_markers` has the same numbers.
 
+Workers may share a pipe, which keeps a write of up to 4,096 bytes whole. So the writer's `Log` breaks
+a longer line, counting its tag, indent and newline, into logged lines within that size. It loses no
+byte and splits no UTF-8 character, and each piece is indented so that it can't read as a marker.
+
 ## Limits
 - A marker that a test prints directly is taken as real, and can pass another test.
 - Tests that share a name are one test.
 - A report that's cut off between tests looks complete.
 - The search for hidden markers misses one after output that begins with four spaces. It also points
   out a directly printed line that only quotes one.
+- On a shared pipe, another worker's line can still land inside a write of more than 4,096 bytes that
+  isn't logged: what a test prints directly, as with `Print`, or a marker with a very long name or
+  crash reason. So can it inside a shorter one, on a system whose `PIPE_BUF` is less than Linux's
+  (512 bytes on macOS), or on an output that doesn't keep writes whole, such as a socket.
 - `--failures` leaves out a message whose possible owners all passed or were skipped. That can be a
   dead worker's untagged stack trace, if it follows the crash line while only such tests are open.
 - `--known` goes by a test's name and verdict. So it lets a covered test through whatever it failed
@@ -198,7 +206,8 @@ Only tested:
   JSON are compared with a slow model on generated reports.
 - The rest of the JSON: names, and an attempt's fields other than its outcome.
 - The options and their NAMEs, which file is read, and exit codes 2 and 141.
-- `--compare`, and all of the Go code.
+- `--compare`, and all of the Go code. The breaking of long lines is checked on generated messages,
+  and with four processes that share a pipe.
 - The match with the old reader, on sequential runs that are simulated and reported by the Go writer,
   and on one worker's tagged runs in which top-level tests go silent.
 - That the rules fit what a runner does. Simulated parallel runs, with tags dropped at random, check

@@ -19,9 +19,10 @@ import (
 	"errors"
 	"fmt"
 	"io"
-	"regexp"
+	"sort"
 	"strings"
 	"time"
+	"unicode/utf8"
 )
 
 // Outcome says how an attempt at a test ended.
@@ -36,14 +37,13 @@ const (
 
 const (
 	indentWidth = 4
+	maxLineSize = 4096 // The largest write that a Linux pipe never splits, PIPE_BUF.
 	runMarker   = "=== RUN   "
 	retryMarker = "=== RETRY "
 	crashMarker = "!!! CRASH: "
 )
 
 var finishWords = map[Outcome]string{Passed: "PASS", Failed: "FAIL", Skipped: "SKIP"}
-
-var quotesMarker = regexp.MustCompile(`=== |--- |!!! `)
 
 // Writer writes the report of one sequence of tests.
 type Writer struct {
@@ -96,17 +96,55 @@ func (w *Writer) Finish(outcome Outcome, elapsed time.Duration) error {
 }
 
 // Log writes a message, indented below the running test. It never reads as a marker.
+// A line that would be longer than 4,096 bytes is broken into several that aren't.
 func (w *Writer) Log(message string) error {
 	for _, text := range strings.Split(message, "\n") {
-		depth := len(w.open)
-		if quotesMarker.MatchString(text) { // Indent it further than that marker could be.
-			depth = max(depth, strings.Count(text, "/")+1)
-		}
-		if err := w.line(depth, text); err != nil {
+		if err := w.logLine(text); err != nil {
 			return err
 		}
 	}
 	return nil
+}
+
+func (w *Writer) logLine(text string) error {
+	depth := len(w.open)
+	if !w.fits(depth, text) { // However deep the test is, leave room for a character.
+		depth = min(depth, (maxLineSize-len(w.tag)-utf8.UTFMax-1)/indentWidth)
+	}
+	for !w.fits(depth, text) {
+		piece := w.firstPiece(depth, text)
+		if err := w.line(loggedDepth(depth, piece), piece); err != nil {
+			return err
+		}
+		text = text[len(piece):]
+	}
+	return w.line(loggedDepth(depth, text), text)
+}
+
+// loggedDepth indents text that quotes a marker further than that marker could be.
+func loggedDepth(depth int, text string) int {
+	if strings.Contains(text, "=== ") || strings.Contains(text, "--- ") || strings.Contains(text, "!!! ") {
+		return max(depth, strings.Count(text, "/")+1)
+	}
+	return depth
+}
+
+// fits says whether text can be logged as one line, with its tag, indent and newline.
+func (w *Writer) fits(depth int, text string) bool {
+	room := maxLineSize - len(w.tag) - len(text) - 1
+	return room >= 0 && loggedDepth(depth, text)*indentWidth <= room
+}
+
+// firstPiece returns as much as fits of a text that doesn't, without splitting a character.
+// It has to search, since a longer piece may need a deeper indent too.
+func (w *Writer) firstPiece(depth int, text string) string {
+	end := sort.Search(len(text), func(i int) bool { return !w.fits(depth, text[:i+1]) })
+	for start := end; start > end-utf8.UTFMax; start-- {
+		if utf8.RuneStart(text[start]) {
+			return text[:start]
+		}
+	}
+	return text[:end] // The next byte is part of no character.
 }
 
 // Print writes a message as a test's own output appears, with no tag or indent.
@@ -122,6 +160,7 @@ func (w *Writer) Crash(reason string) error {
 }
 
 // line makes a single write, so that workers who share a pipe don't split each other's lines.
+// A pipe only promises that up to maxLineSize.
 func (w *Writer) line(depth int, text string) error {
 	_, err := io.WriteString(w.out, w.tag+strings.Repeat(" ", depth*indentWidth)+text+"\n")
 	return err
