@@ -795,3 +795,97 @@ test "--known does what a slow model does to the answer without it" (stories: St
       == CommandResult { ..run_command("--json", input: input), exit_code }
   })
 }
+
+test "a report that lost its top is in doubt, and --failures shows why" with scenarios {
+  input = """
+    [w1] --- PASS: Cart (0.01s)
+    [w2]     === RUN   Sync/upload
+    [w2]         sent
+    [w2]     --- PASS: Sync/upload (0.01s)
+
+    """
+  stdout = """
+    2 tests: 2 passed
+
+    A start may be missing before lines 1-2.
+
+    == Other lines
+    1 | [w1] --- PASS: Cart (0.01s)
+    2 | [w2]     === RUN   Sync/upload
+    Line 1 may be from Cart (unmatched marker on w1 at line 1).
+    Line 2 may be from Sync/upload (started on w2 at line 2).
+
+    Lines shown: 2 of 4
+
+    """
+  with_tool(() => {
+    expect run_command("--failures", input: input) == CommandResult { exit_code: 4, stdout }
+  })
+}
+
+test "a missing start is noted after the hidden markers" with scenarios {
+  input = """
+    === RUN   A
+    dots    === RUN   A/x
+            === RUN   A/x/y
+            --- PASS: A/x/y (0.01s)
+        --- PASS: A/x (0.01s)
+    --- PASS: A (0.01s)
+
+    """
+  stdout = """
+    3 tests: 3 passed
+      passed           A
+      passed           A/x/y
+      passed           A/x
+
+    A marker may be hidden in line 2.
+
+    A start may be missing before lines 3, 5.
+
+    == A (started at line 1): passed
+    1 | === RUN   A
+    2 | dots    === RUN   A/x
+    6 | --- PASS: A (0.01s)
+
+    == A/x/y (started at line 3): passed
+    3 |         === RUN   A/x/y
+    4 |         --- PASS: A/x/y (0.01s)
+
+    == A/x (unmatched marker at line 5): passed
+    5 |     --- PASS: A/x (0.01s)
+
+    """
+  with_tool(() => {
+    expect run_command("", input: input) == CommandResult { exit_code: 4, stdout }
+  })
+}
+
+test "--json lists the lines that lack a start, and --known doesn't let them through"
+    with scenarios {
+  input = """
+    [w1] === RUN   A
+    [w2]     === RUN   A/x
+    [w2]     --- PASS: A/x (0.01s)
+    [w1] --- PASS: A (0.01s)
+    [w3] --- FAIL: Tax (0.02s)
+
+    """
+  stdout = [
+    `{"tests":[{"name":"A","verdict":"passed","attempts":[0]},{"name":"A/x","verdict":"passed",`,
+    `"attempts":[1]},{"name":"Tax","verdict":"failed","attempts":[2]}],"attempts":[{"name":"A",`,
+    `"worker":"w1","start":"run","outcome":"passed","ended_at":4,"lines":[1,4],`,
+    `"uncertain_lines":[]},{"name":"A/x","worker":"w2","start":"run","outcome":"passed",`,
+    `"ended_at":3,"lines":[2,3],"uncertain_lines":[]},{"name":"Tax","worker":"w3",`,
+    `"start":"missing","outcome":"failed","ended_at":5,"lines":[5],"uncertain_lines":[]}],`,
+    `"crashes":[],"hidden_markers":[],"missing_starts":[2,5],"lines":[{"number":1,"owners":[0],`,
+    `"text":"[w1] === RUN   A\n"},{"number":2,"owners":[1],"text":"[w2]     === RUN   A/x\n"},`,
+    `{"number":3,"owners":[1],"text":"[w2]     --- PASS: A/x (0.01s)\n"},{"number":4,`,
+    `"owners":[0],"text":"[w1] --- PASS: A (0.01s)\n"},{"number":5,"owners":[2],`,
+    `"text":"[w3] --- FAIL: Tax (0.02s)\n"}]}`,
+    "\n",
+  ].join("")
+  with_tool(() => {
+    expect run_command("--json --known Tax", input: input) == CommandResult { exit_code: 4, stdout }
+  })
+}
