@@ -70,6 +70,13 @@ pub fn analyze(input: [u8], known: Set<Name> = Set()) -> Analysis {
     every line in result.lines { not report.could_hide_a_marker(line) }
   }
 
+  // Nor to one with a line that lacks a start, or that speaks of a test that it never showed begin.
+  claim if result.status.exit_code is 0 | 3 {
+    every at, line in result.lines { not tracker.lacks_a_start(line, at, result.history.attempts) }
+  }
+
+  claim if result.status.exit_code is 0 | 3 { shows_every_beginning(result.lines) }
+
   // It exits with 1 just when there's a crash, an interrupted test, a failed one that isn't
   // covered, or no test. Otherwise it's 4 if a marker may be hidden, 3 if a test failed or needed a
   // retry, and else 0.
@@ -194,6 +201,24 @@ spec fn every_start_has_its_own_finish(lines: [Line], history: History) -> Bool 
         }
     }
   }
+}
+
+// Each result comes after a start of its test, and each subtest's start after one of its parent.
+spec fn shows_every_beginning(lines: [Line]) -> Bool {
+  opaque
+  every at, line in lines {
+    match line.event {
+      :finish(name, _) => any earlier in 0..at { started_name(lines[earlier]) == name }
+      :run(name) | :retry(name) => not name.has('/') or any earlier in 0..at {
+        started_name(lines[earlier]) is some(parent) and report.is_parent_name(parent, name)
+      }
+      :crash | :message => true
+    }
+  }
+}
+
+spec fn started_name(line: Line) -> Name? {
+  if line.event is :run(name) | :retry(name) { name } else { none }
 }
 
 spec fn finish_line(start: Int, history: History) -> Size? {

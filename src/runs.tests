@@ -286,3 +286,34 @@ test "a run that went wrong isn't green, even if every marker that shows it is h
   expect found.status.exit_code is 1 | 4
   expect report.hidden_markers(found.lines) == hidden
 }
+
+// A run that CI lets through if all of its tests are known: nothing crashes or prints directly, and
+// every test finishes.
+fn calm_run(seed: u64, workers: Size) -> Run {
+  var run = Run {}
+  for line in simulate_run(seed, workers, :kept).lines {
+    worker = line.step.worker else panic("every step has a worker")
+    if line.step.action is not :crash | :print(_) { run.perform(worker, line.step.action, true) }
+  }
+
+  while run.open.last() is some(at) { run.perform(run.attempts[at].worker, :finish(:passed), true) }
+  run
+}
+
+fn code_if_all_are_known(lines: [Str]) -> u8 {
+  analysis.analyze(lines.join("\n"), Set.of(names.map(name => copy name.bytes))).status.exit_code
+}
+
+test "a report that lost its top is in doubt just if a test was running at the cut" (seed: u64) {
+  run = calm_run(seed, each(1, 3))
+  text = run.report()
+  lines = text.lines()
+  for cut in 0..lines.size {
+    code = code_if_all_are_known(lines[cut..])
+    if not run.lines[cut].running.is_empty() {
+      expect code == 4
+    } else if run.attempts.any((at, _) => at >= cut) {
+      expect code is 0 | 3
+    }
+  }
+}

@@ -342,6 +342,18 @@ spec fn fits(line: Line, at: Int, attempt: Attempt) -> Bool {
   could_finish(line, attempt) and was_open_on(attempt, line.worker, at)
 }
 
+// The line is a finishing marker that fits no open attempt, or a subtest's start when no open
+// attempt could be its parent.
+pub spec fn lacks_a_start(line: Line, at: Int, attempts: [Attempt]) -> Bool {
+  opaque
+  match line.event {
+    :finish(_, _) => every attempt in attempts { not fits(line, at, attempt) }
+    :run(name) | :retry(name) => name.has('/')
+      and every attempt in attempts { not could_start(attempt, name, line.worker, at) }
+    :crash | :message => false
+  }
+}
+
 spec fn could_finish(line: Line, attempt: Attempt) -> Bool {
   line.event is :finish(name, _)
     and attempt.name == name
