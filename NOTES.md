@@ -15,14 +15,14 @@
 5. Every test that a crash left unfinished is named.
 6. On a sequential run, the transcripts and outcomes are the old reader's, unless a line begins with
    a byte order mark, which only this reader passes over.
-7. A report with a line that may hide a marker never exits with 0 or 3, except under `--compare`, and
-   every such line is named.
+7. A report with a line that may hide a marker, or that lacks a start, never exits with 0 or 3, except
+   under `--compare`, and every such line is named.
 8. Once a worker has moved on, the attempts known to be on it own no later line, and a test that it
    left unfinished is never plainly passed.
 9. An excerpt shows every line that a chosen attempt could have written, once, byte for byte, and
    names all the possible owners of each line that it shows.
 10. `--failures` leaves a line out only if it has possible owners, they all passed or were skipped,
-    and it's neither a crash nor a line that may hide a marker.
+    and it isn't a crash, a line that may hide a marker or one that lacks a start.
 11. An excerpt has the same verdicts and exit code as the full text.
 12. A known failure, which is a test that `--known` covers and whose verdict is "failed", is still
     reported as failed, and a run that has one never exits with 0.
@@ -51,8 +51,11 @@
   may yet fail. The test is "interrupted".
 - Successful retries and known failures share an exit code, so CI can choose whether they fail the
   build.
-- A run whose only failures are known exits with 4, and not 3, if a line may hide a marker (rule 7).
-- A report needs no end marker, so one that's cut off between tests can exit with 0.
+- A run whose only failures are known exits with 4, and not 3, if a line may hide a marker or lacks a
+  start (rule 7).
+- A report needs no first or last line, so one that's cut between tests, at either end, can exit with 0.
+- Any start of a name with a `/` is a subtest's, even a `RETRY`. A line lacks no start if several open
+  attempts fit it, or if the one that fits began before a crash of the line's worker.
 - The cost of many tests that are open at once, which README.md gives, is accepted.
 - A marker has to begin its line, after any byte order mark, tag and indent. It's a message if it's
   indented further than its name's depth, or if it's a finishing marker with no duration.

@@ -37,9 +37,9 @@ The first run prints [this](samples/parallel.expected.txt), shortened here:
     == Uncertain: TestCart (started on w1 at line 2) or TestSync/upload (started on w2 at line 4)
      5 | connection reset
 
-`--json` prints `tests`, `attempts`, `crashes`, `hidden_markers` and `lines`, with the fields in
-[src/json_output.stet](src/json_output.stet). Each line has its `owners`, as indexes into `attempts`,
-and its exact `text`, or `base64` if it isn't UTF-8.
+`--json` prints `tests`, `attempts`, `crashes`, `hidden_markers`, `missing_starts` and `lines`, with the
+fields in [src/json_output.stet](src/json_output.stet). Each line has its `owners`, as indexes into
+`attempts`, and its exact `text`, or `base64` if it isn't UTF-8.
 
 `--compare` also runs the old Go reader, and lists the attempts that the two read differently. It
 exits with 0 if they agree and 1 if they don't. Otherwise the exit code is:
@@ -50,7 +50,7 @@ exits with 0 if they agree and 1 if they don't. Otherwise the exit code is:
 | 1 | A test was interrupted, one failed that `--known` doesn't cover, something crashed, or there were no tests. |
 | 2 | An option was wrong, a `--test` chose nothing, the report couldn't be read, or the output couldn't be written. |
 | 3 | A test needed a retry or is a known failure, and nothing else is wrong. |
-| 4 | It would be 0 or 3, but a line may hide a marker. |
+| 4 | It would be 0 or 3, but a line may hide a marker or lacks a start. |
 | 141 | The output went to a pipe that closed early, as with `head`. |
 
 ## Known failures
@@ -63,7 +63,8 @@ of its output, and its row in the summary ends with `[known]`:
       failed           Tax (failed, then failed) [known]
 
 If known failures and retries are all that's wrong, the run exits with 3 in place of 1, or with 4 if a
-line may hide a marker. A crash or an interrupted test, even a covered one, still gives 1.
+line may hide a marker or lacks a start. A crash or an interrupted test, even a covered one, still
+gives 1.
 
 The option works with `--failures` and `--test`, and chooses no attempt and drops none. With `--json`
 it changes only the exit code, and it doesn't go with `--compare`.
@@ -103,8 +104,8 @@ shortened here:
 The summary is the whole report's, but lists a test that passed or was skipped only if `--test`
 chose it. The chosen attempts follow in the order that they began, each with every line that it
 could have written and that isn't shown above. A `?` marks a line with several possible owners, and
-the notes name the others. `--failures` adds "Other lines" for any crash, line that may hide a marker
-or line with no possible owner that's still not shown.
+the notes name the others. `--failures` adds "Other lines" for any crash, line that may hide a marker,
+line that lacks a start or line with no possible owner that's still not shown.
 
 ## The format
 Any line may begin with a worker's tag, such as `[w2] `. One UTF-8 byte order mark before that, at the
@@ -125,8 +126,13 @@ In JSON, `interrupted_by` is then `moved_on`, and `ended_at` is that line.
 A marker that follows a color code, or output with no newline, is a message. So a message *may hide
 a marker* if it has `=== RUN   `, `=== RETRY `, `--- PASS: `, `--- FAIL: `, `--- SKIP: ` or
 `!!! CRASH: ` anywhere, and doesn't begin with four spaces after any tag, as a logged message does.
-The summary then ends with a note such as `A marker may be hidden in lines 2, 5-6.`, and
+The summary then has a note such as `A marker may be hidden in lines 2, 5-6.`, and
 `hidden_markers` has the same numbers.
+
+A line *lacks a start* if it's a finishing marker that fits no open attempt, or a subtest's start when
+no open attempt could be its parent, as in a report that lost its top. The summary then ends with a
+note such as `A start may be missing before lines 3, 5.`, and `missing_starts` has the same numbers.
+This changes no verdict or owner.
 
 Workers may share a pipe, which keeps a write of up to 4,096 bytes whole. So the writer's `Log` breaks
 a longer line, counting its tag, indent and newline, into logged lines within that size. It loses no
@@ -135,7 +141,9 @@ byte and splits no UTF-8 character, and each piece is indented so that it can't 
 ## Limits
 - A marker that a test prints directly is taken as real, and can pass another test.
 - Tests that share a name are one test.
-- A report that's cut off between tests looks complete.
+- A report that's cut between tests, at either end, looks complete.
+- A test whose start is lost owns no earlier line. What it wrote goes to the other open tests that
+  could have written it, or to none, so `--failures` can leave it out.
 - The search for hidden markers misses one after output that begins with four spaces. It also points
   out a directly printed line that only quotes one.
 - On a shared pipe, another worker's line can still land inside a write of more than 4,096 bytes that
@@ -164,6 +172,7 @@ Proved, for every report:
 - **Owners.** A message or a crash line is given to exactly the attempts that were open, not on
   another worker and not waiting for a subtest. A finishing marker is given to those that it fits,
   and to its own attempt if it's unmatched.
+- **Missing starts.** Exactly the lines that lack a start are found.
 - **Crashes.** Each is recorded once, with exactly the attempts that were open, could have been on
   that worker, and never finished.
 - **Verdicts.** A test is `passed` only if an attempt passed and none failed or was interrupted. It's
@@ -172,9 +181,11 @@ Proved, for every report:
 - **Exit codes,** without `--compare`. The choice among 0, 1, 3 and 4 follows the table, going by each
   test's verdict.
   - It's never 0 if there's a FAIL marker, a crash, or a start with no finishing marker of its own.
-  - It's 0 if tests ran and all finished, with no failure, retry, crash or line that may hide a marker.
+  - It's 0 if tests ran and all finished, with no failure, retry, crash, line that may hide a marker
+    or line that lacks a start.
   - It's 3 only if each FAIL marker is a covered test's, or is followed by a retry and a pass.
-  - It's never 0 or 3 if a line may hide a marker.
+  - It's never 0 or 3 if a line may hide a marker or lacks a start. So it's neither if a result has no
+    earlier start of its test, or a subtest's start has none of its parent.
 - **Known failures.** `--known` changes no verdict. It can only change the exit code from 1 to 3 or 4,
   and only if a covered test failed. A crash or the verdict `interrupted` always gives 1. So does any
   failed or interrupted attempt at a test that isn't covered, unless a retry made up for it. But a
@@ -183,11 +194,12 @@ Proved, for every report:
   that begins like a row.
 - **An excerpt** that's printed has one numbered row, with its bytes, for each line that a chosen
   attempt could have written. With `--failures` it also has one for each crash, line that may hide a
-  marker and line with no possible owner, so no FAIL marker is left out. It has no other rows. A row
-  has `?` just when its line has several possible owners, and exactly those are found for its heading
-  and notes.
+  marker, line that lacks a start and line with no possible owner, so no FAIL marker is left out. It
+  has no other rows. A row has `?` just when its line has several possible owners, and exactly those
+  are found for its heading and notes.
 - **The JSON** that's printed reads back with each line once, in order, with its bytes and owners,
-  and with every verdict, outcome and crash, and exactly the lines that may hide a marker.
+  and with every verdict, outcome and crash, and exactly the lines that may hide a marker or lack a
+  start.
 
 The proofs go from the bytes that were read to the bytes given to standard output, with these gaps:
 - In the full text and in excerpts, only the numbered rows are proved. The verdicts, owners and
@@ -198,8 +210,9 @@ The proofs go from the bytes that were read to the bytes given to standard outpu
 - They don't rule out stopping with an error (code 2), a panic or running out of memory.
 
 Only tested:
-- The rest of the text: the summary with its note of hidden markers, the headings, which heading a
-  row is under, and "may also have written". Each is checked on generated reports.
+- The rest of the text: the summary with its notes of hidden markers and missing starts, the headings,
+  which heading a row is under, and "may also have written". Each is checked on generated
+  reports.
 - The rest of an excerpt: its summary and verdicts, the headings, the order of sections and rows, the
   notes and the count. The whole of it is compared with a slow model on generated reports.
 - The `[known]` in a row, and that `--known` changes nothing else that's printed. Text, excerpts and

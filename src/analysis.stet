@@ -72,15 +72,15 @@ pub fn analyze(input: [u8], known: Set<Name> = Set()) -> Analysis {
 
   // Nor to one with a line that lacks a start, or that speaks of a test that it never showed begin.
   claim if result.status.exit_code is 0 | 3 {
-    every at, line in result.lines { not tracker.lacks_a_start(line, at, result.history.attempts) }
+    no_line_lacks_a_start(result.lines, result.history.attempts)
+      and shows_every_beginning(result.lines)
   }
 
-  claim if result.status.exit_code is 0 | 3 { shows_every_beginning(result.lines) }
-
   // It exits with 1 just when there's a crash, an interrupted test, a failed one that isn't
-  // covered, or no test. Otherwise it's 4 if a marker may be hidden, 3 if a test failed or needed a
-  // retry, and else 0.
-  claim result.status.exit_code == exit_code_for(result.lines, result.tests, known)
+  // covered, or no test. Otherwise it's 4 if a marker may be hidden or a line lacks a start, 3 if a
+  // test failed or needed a retry, and else 0.
+  claim result.status.exit_code
+    == exit_code_for(result.lines, result.history.attempts, result.tests, known)
 
   claim if is_clean_run(result.lines, result.history.attempts) { result.status.exit_code == 0 }
 
@@ -91,8 +91,9 @@ pub fn analyze(input: [u8], known: Set<Name> = Set()) -> Analysis {
   // These two steps keep the proof quick, by coming before the facts about the status.
   prove no_owner_was_left_behind(lines, history)
   prove no_abandoned_test_passes(lines, history.attempts, tests)
-  may_hide_marker = lines.any(line => line.may_hide_marker)
-  status = verdicts.status(tests, not history.crashes.is_empty(), may_hide_marker, known)
+  proof missing_starts_tell_all(lines, history)
+  is_in_doubt = lines.any(line => line.may_hide_marker) or not history.missing_starts.is_empty()
+  status = verdicts.status(tests, not history.crashes.is_empty(), is_in_doubt, known)
   prove if status.exit_code == 0 { every_start_has_its_own_finish(lines, history) } by {
     starts_are_paired(lines, history)
   }
@@ -125,10 +126,11 @@ pub proof fn known_names_hide_nothing_new(input: [u8], known: Set<Name>) {
   }
 }
 
-spec fn exit_code_for(lines: [Line], tests: [Test], known: Set<Name>) -> Int {
+spec fn exit_code_for(lines: [Line], attempts: [Attempt], tests: [Test], known: Set<Name>) -> Int {
   if tests.size == 0 or any line in lines { line.event is :crash } { return 1 }
   if any each in tests { verdicts.makes_the_run_red(each, known) } { return 1 }
   if any line in lines { report.could_hide_a_marker(line) } { return 4 }
+  if not no_line_lacks_a_start(lines, attempts) { return 4 }
   if any each in tests { each.verdict is :passed_on_retry | :failed } { 3 } else { 0 }
 }
 
@@ -203,6 +205,11 @@ spec fn every_start_has_its_own_finish(lines: [Line], history: History) -> Bool 
   }
 }
 
+spec fn no_line_lacks_a_start(lines: [Line], attempts: [Attempt]) -> Bool {
+  opaque
+  every at, line in lines { not tracker.lacks_a_start(line, at, attempts) }
+}
+
 // Each result comes after a start of its test, and each subtest's start after one of its parent.
 spec fn shows_every_beginning(lines: [Line]) -> Bool {
   opaque
@@ -226,10 +233,12 @@ spec fn finish_line(start: Int, history: History) -> Size? {
   (try history.attempts.get(id)).ending.line()
 }
 
-// Tests began and all of them finished, with no failure, retry, crash or hidden marker.
+// Tests began and all of them finished, with no failure, retry, crash, hidden marker or
+// missing start.
 spec fn is_clean_run(lines: [Line], attempts: [Attempt]) -> Bool {
   (any line in lines { line.event is :run(_) })
     and (every line in lines { line.event is not :finish(_, :failed) | :retry(_) | :crash })
     and (every line in lines { not report.could_hide_a_marker(line) })
+    and no_line_lacks_a_start(lines, attempts)
     and every attempt in attempts { attempt.ending is :finished(_, _) }
 }

@@ -86,9 +86,13 @@ pub fn sections(choice: Choice, lines: [Line], history: History) -> List<Section
   }
 
   if choice.failures {
+    missing_starts = Set.of(history.missing_starts)
     other_lines = List
       .filled_by(lines.size, at => Size(at))
-      .filter(at => homes[at] is none and may_explain_a_failure(lines[at], history.owners[at]))
+      .filter(
+        at => homes[at] is none
+          and (may_explain_a_failure(lines[at], history.owners[at]) or missing_starts.has(at))
+      )
     prove has_its_lines(Section { attempt: none, lines: other_lines }, choice, lines, history)
     if not other_lines.is_empty() { all.push(Section { attempt: none, lines: other_lines }) }
   }

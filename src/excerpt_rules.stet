@@ -20,7 +20,12 @@ pub spec fn is_shown(at: Int, choice: Choice, lines: [Line], history: History) -
     and history.owners.get(at) is some(owners)
     and ((any id in owners {
       history.attempts.get(id) is some(attempt) and is_chosen(attempt, choice)
-    }) or (choice.failures and (owners.size == 0 or line.event is :crash or line.may_hide_marker)))
+    })
+      or (choice.failures
+        and (owners.size == 0
+          or line.event is :crash
+          or line.may_hide_marker
+          or any listed in history.missing_starts { listed == at })))
 }
 
 pub spec fn shown_lines(choice: Choice, lines: [Line], history: History) -> List<Int> {
@@ -51,14 +56,15 @@ pub proof fn failures_leave_out_no_trouble(input: [u8], choice: Choice) {
   claim if analysis.analyze(input) returns found {
     every at, line in found.lines {
       is_shown(at, choice, found.lines, found.history)
-        or is_harmless(line, found.history.owners[at], found.history.attempts)
+        or is_harmless(line, at, found.history.owners[at], found.history.attempts)
     }
   }
 }
 
-spec fn is_harmless(line: Line, owners: [AttemptId], attempts: [Attempt]) -> Bool {
+spec fn is_harmless(line: Line, at: Int, owners: [AttemptId], attempts: [Attempt]) -> Bool {
   line.event is not :crash | :finish(_, :failed)
     and not report.could_hide_a_marker(line)
+    and not tracker.lacks_a_start(line, at, attempts)
     and owners.size > 0
     and every id in owners {
       attempts.get(id)?.ending is some(:finished(:passed | :skipped, _))

@@ -8,6 +8,7 @@ pub data History {
   attempts: List<Attempt> = [],        // In the order they began.
   owners: List<List<AttemptId>> = [],  // For each line, the attempts that could have written it.
   crashes: List<Crash> = [],
+  missing_starts: List<Size> = [],  // The lines that lack a start, in order.
 }
 
 pub fn History.is_uncertain(self, line: Size) -> Bool { @owners[line].size > 1 }

@@ -11,6 +11,7 @@ data Document is Json {
   attempts: List<AttemptEntry>,
   crashes: List<CrashEntry>,
   hidden_markers: List<Int>,
+  missing_starts: List<Int>,
   lines: List<LineEntry>,
 }
 
@@ -39,8 +40,8 @@ pub fn encode(lines: [Line], history: History, tests: [Test]) -> Text {
 }
 
 // Read back, the text has each line once, in order, byte for byte and with its owners. It has every
-// verdict, outcome, crash and hidden marker too. Names, and the lines listed under an attempt, are
-// only tested.
+// verdict, outcome, crash, hidden marker and missing start too. Names, and the lines listed under
+// an attempt, are only tested.
 pub spec fn is_json_of(text: [u8], lines: [Line], history: History, tests: [Test]) -> Bool {
   any document: Document {
     json.spells(text, document) and is_faithful(document, lines, history, tests)
@@ -64,6 +65,7 @@ spec fn is_faithful(document: Document, lines: [Line], history: History, tests: 
     })
     and document.hidden_markers
       == range_list(0, lines.size).filter(at => lines[at].may_hide_marker).map(at => at + 1)
+    and document.missing_starts == history.missing_starts.map(at => at + 1)
     and document.crashes.size == history.crashes.size
     and every k, entry in document.crashes {
       crash = history.crashes[k]
@@ -112,6 +114,7 @@ fn document_of(lines: [Line], history: History, tests: [Test]) -> Document {
       suspects: crash.suspects,
     }),
     hidden_markers: report.hidden_markers(lines).map(line_number),
+    missing_starts: history.missing_starts.map(line_number),
     lines: List.filled_by(lines.size, at => line_entry(at, lines[at].bytes, history.owners[at])),
   }
 }

@@ -24,7 +24,7 @@ test "every field" {
       `{"name":"A","worker":"w1","start":"retry","outcome":"passed",`,
       `"ended_at":6,"lines":[5,6],"uncertain_lines":[]}],`,
       `"crashes":[{"line":4,"worker":"w1","victims":[0],"suspects":[1]}],"hidden_markers":[],`,
-      `"lines":[{"number":1,"owners":[0],"text":"[w1] === RUN   A\n"},`,
+      `"missing_starts":[],"lines":[{"number":1,"owners":[0],"text":"[w1] === RUN   A\n"},`,
       `{"number":2,"owners":[1],"text":"=== RUN   B\r\n"},`,
       `{"number":3,"owners":[0,1],"base64":"/wo="},`,
       `{"number":4,"owners":[0,1],"text":"[w1] !!! CRASH: killed\n"},`,

@@ -224,7 +224,8 @@ test "a retry can make up for a test that its worker moved on from" with scenari
     `"uncertain_lines":[]},{"name":"B","worker":"w1","start":"run","outcome":"passed",`,
     `"ended_at":7,"lines":[3,5,7],"uncertain_lines":[]},`,
     `{"name":"A","worker":"w2","start":"retry","outcome":"passed","ended_at":6,"lines":[4,6],`,
-    `"uncertain_lines":[]}],"crashes":[],"hidden_markers":[],"lines":[{"number":1,`,
+    `"uncertain_lines":[]}],"crashes":[],"hidden_markers":[],"missing_starts":[],`,
+    `"lines":[{"number":1,`,
     `"owners":[0],"text":"[w1] === RUN   A\n"},`,
     `{"number":2,"owners":[1],"text":"[w1]     === RUN   A/x\n"},`,
     `{"number":3,"owners":[2],"text":"[w1] === RUN   B\n"},`,
@@ -262,6 +263,8 @@ test "a test that its worker moved on from gets no late result, and no later cra
       unfinished, worker unknown: A (started at line 1)
 
     A marker may be hidden in line 7.
+
+    A start may be missing before line 5.
 
     == A (started at line 1): interrupted, with no finishing marker of its own
     1 | === RUN   A
@@ -505,7 +508,7 @@ test "--known changes only the exit code of --json" with scenarios {
   stdout = [
     `{"tests":[{"name":"Tax","verdict":"failed","attempts":[0]}],"attempts":[{"name":"Tax",`,
     `"start":"run","outcome":"failed","ended_at":2,"lines":[1,2],"uncertain_lines":[]}],`,
-    `"crashes":[],"hidden_markers":[],"lines":[{"number":1,"owners":[0],`,
+    `"crashes":[],"hidden_markers":[],"missing_starts":[],"lines":[{"number":1,"owners":[0],`,
     `"text":"=== RUN   Tax\n"},{"number":2,"owners":[0],"text":"--- FAIL: Tax (0.02s)\n"}]}`,
     "\n",
   ].join("")
@@ -758,6 +761,8 @@ table Story   | lines: Str {
   goes_silent | "=== RUN   @\n"
   crashes     | "=== RUN   @\n!!! CRASH: killed\n=== RETRY @\n--- FAIL: @ (0.0s)\n"
   is_hidden   | "x--- FAIL: @ (0.0s)\n"
+  has_no_top  | "--- FAIL: @ (0.0s)\n"
+  fails_below | "=== RUN   @\n=== RUN   @/x\n--- FAIL: @/x (0.0s)\n--- PASS: @ (0.0s)\n"
 }
 
 type Stories = List<(TestName, Story)> where it.size <= 3
@@ -776,7 +781,8 @@ fn model_known(plain: CommandResult, names: [Str]) -> CommandResult {
   }
 
   if is_red or not has_known_failure { return CommandResult { ..plain, stdout } }
-  CommandResult { exit_code: if stdout.contains("A marker may be hidden") { 4 } else { 3 }, stdout }
+  is_in_doubt = stdout.contains("A marker may be hidden") or stdout.contains("may be missing")
+  CommandResult { exit_code: if is_in_doubt { 4 } else { 3 }, stdout }
 }
 
 test "--known does what a slow model does to the answer without it" (stories: Stories)

@@ -95,6 +95,11 @@ fn summary(
     out.add_note("A marker may be hidden in {wording.lines(hidden_markers)}.")
   }
 
+  if not history.missing_starts.is_empty() {
+    out.add_note("")
+    out.add_note("A start may be missing before {wording.lines(history.missing_starts)}.")
+  }
+
   out
 }
 

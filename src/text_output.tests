@@ -25,6 +25,8 @@ test "each way of being interrupted is explained" {
       unfinished, worker unknown: A (started at line 1)
       unfinished, worker unknown: A/x (started at line 2)
 
+    A start may be missing before line 5.
+
     == A (started at line 1): interrupted, and started again at line 4
     1 | === RUN   A
 
@@ -206,20 +208,44 @@ test "a transcript ends with the uncertain lines that its attempt may have writt
   }
 }
 
-test "the summary ends with every line that may hide a marker" (seed: u64) {
+// A slow model of the lines that lack a start, from the ticket's words. It learns what's open by
+// reading the report only as far as each line.
+fn model_missing_starts(lines: [Line]) -> List<Size> {
+  List.filled_by(lines.size, at => Size(at)).filter(at => {
+    needed = match lines[at].event {
+      :finish(name, _) => name[..]
+      :run(name) | :retry(name) => name[..name.find_last('/') else return false]
+      :crash | :message => return false
+    }
+
+    worker = lines[at].worker
+    not tracker.track(lines[..at]).attempts.any(
+      attempt => attempt.ending is :open
+        and attempt.name == needed
+        and (worker is none or attempt.worker is none or attempt.worker == worker)
+    )
+  })
+}
+
+test "the summary ends with every line that may hide a marker or lacks a start" (seed: u64) {
   input = jumbled_report(seed)
-  var expected = List<Int>()
+  var hidden = List<Int>()
   for at, line in input.lines() {
-    if line.contains("working...") { expected.push(at + 1) }
+    if line.contains("working...") { hidden.push(at + 1) }
   }
 
-  crashes = analysis.analyze(input).history.crashes
+  Analysis { lines, history, .. } = analysis.analyze(input)
+  notes = [
+    ("A marker may be hidden in ", hidden),
+    ("A start may be missing before ", model_missing_starts(lines).map(at => at + 1)),
+  ].filter(((_, expected)) => not expected.is_empty())
   text = output_for(input).utf8_lossy()
-  blocks = text.cut_text("\n== ").0.split_text("\n\n")
-  expect blocks.size == 1 + crashes.size + if expected.is_empty() { 0 } else { 1 }
-  if not expected.is_empty() {
-    note = blocks[blocks.size - 1].strip_prefix("A marker may be hidden in ") else panic("no note")
-    (_, some(ranges)) = note.trim_suffix(".\n").cut(' ') else panic("no lines")
+  blocks = text.cut_text("\n== ").0.trim_suffix("\n").split_text("\n\n")
+  expect blocks.size == 1 + history.crashes.size + notes.size
+  for k, (words, expected) in notes {
+    note = blocks[1 + history.crashes.size + k].strip_prefix(words) else panic("no note")
+    (_, some(ranges)) =
+      (note.strip_suffix(".") else panic("no period")).cut(' ') else panic("no lines")
     expect numbers_in(ranges) == expected
   }
 }
@@ -260,9 +286,10 @@ fn model_excerpt(input: Str, failures: Bool, names: [Text]) -> Text {
     shown.extend(rows)
   }
 
+  missing_starts = model_missing_starts(lines)
   rest = all_lines.filter(at => {
     matters = lines[at].event is :crash or lines[at].may_hide_marker or history.owners[at].size == 0
-    matters and not shown.has(at)
+    (matters or missing_starts.has(at)) and not shown.has(at)
   })
 
   if failures and not rest.is_empty() {

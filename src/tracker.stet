@@ -9,6 +9,7 @@ type Tracker {
   open: List<AttemptId> = [],  // Ascending, so a parent comes before its subtests.
   crashes: List<Crash> = [],
   last_crashes: Map<Worker?, Size> = Map(),  // The line of each worker's latest crash.
+  missing_starts: List<Size> = [],
 }
   claim every id in @open { id < @attempts.size }
   claim is_ascending(@open)
@@ -37,6 +38,7 @@ pub fn track(lines: [Line]) -> History {
   claim waiting_parents_are_left_out(result.owners, result.attempts, lines, lines.size)
   claim every_crash_is_reported(result.crashes, result.attempts, lines, lines.size)
   claim only_the_unfinished_are_listed(result.crashes, result.attempts, lines)
+  claim missing_starts_are_listed(result.missing_starts, result.attempts, lines, lines.size)
 
   // No owner is named twice, so a line with two is really uncertain.
   claim every ids in result.owners { is_ascending(ids) }
@@ -59,6 +61,7 @@ pub fn track(lines: [Line]) -> History {
     invariant doubts_are_right(tracker.attempts, lines, at)
     invariant waiting_parents_are_left_out(owners, tracker.attempts, lines, at)
     invariant every_crash_is_reported(tracker.crashes, tracker.attempts, lines, at)
+    invariant missing_starts_are_listed(tracker.missing_starts, tracker.attempts, lines, at)
     invariant every worker: Worker? {
       tracker.last_crashes.get(worker) == last_crash(worker, lines, at)
     }
@@ -67,6 +70,7 @@ pub fn track(lines: [Line]) -> History {
     invariant every crash in tracker.crashes { names_only_the_open(crash, tracker.attempts) }
 
     spec before = tracker.attempts
+    spec listed = tracker.missing_starts
     proof open_attempts_had_no_crash(before, tracker.crashes, lines, at)
     owners.push(tracker.follow(line, at))
     proof no_survivor_finishes(owners[at], before, tracker.attempts, lines, at)
@@ -75,6 +79,7 @@ pub fn track(lines: [Line]) -> History {
     proof nothing_starts_to_linger(before, tracker.attempts, line, at)
     proof workers_keep_to_one_test(before, tracker.attempts, lines, at)
     proof doubts_stay_right(before, tracker.attempts, lines, at)
+    proof missing_starts_stay(listed, tracker.missing_starts, before, tracker.attempts, lines, at)
     prove if line.event is :message | :crash {
       leaves_out_the_waiting(owners[at], before, lines, at)
     }
@@ -82,8 +87,13 @@ pub fn track(lines: [Line]) -> History {
     proof owners_stay_right(owners, before, tracker.attempts, lines, at)
   }
 
-  Tracker { attempts, crashes, .. } = take tracker
-  History { crashes: crashes.map(crash => without_survivors(crash, attempts)), attempts, owners }
+  Tracker { attempts, crashes, missing_starts, .. } = take tracker
+  History {
+    crashes: crashes.map(crash => without_survivors(crash, attempts)),
+    attempts,
+    owners,
+    missing_starts,
+  }
 }
 
 // A suspect that went on to finish must have been on another worker.
@@ -111,6 +121,7 @@ fn Tracker.follow(edit self, line: Line, at: Size) -> List<AttemptId> {
 
   claim notes_doubts(old @attempts, @attempts, line)
   claim cuts_off_rightly(old @attempts, @attempts, line, at)
+  claim notes_missing_start(old @missing_starts, @missing_starts, old @attempts, line, at)
   claim is_ascending(result)
   claim if line.event is :finish(_, _) {
     names_all_finishers(result, @attempts, line, at, (old @last_crashes).get(line.worker))
@@ -184,10 +195,9 @@ fn Tracker.open_named(self, name: [u8], worker: Worker?) -> List<AttemptId> {
   @open.filter(id => @attempts[id].name == name and could_be_same(@attempts[id].worker, worker))
 }
 
-// Returns the attempt that a new subtest belongs to, if only one could have started it.
-fn Tracker.parent_for(self, name: Name, worker: Worker?) -> AttemptId? {
-  [parent] = @open_named(try report.parent_name(name), worker) else return none
-  parent
+// Returns the attempts that could have started a new subtest, or none if it's no subtest.
+fn Tracker.possible_parents(self, name: Name, worker: Worker?) -> List<AttemptId>? {
+  @open_named(try report.parent_name(name), worker)
 }
 
 // Returns the open subtests that have the same parent as this name.
@@ -214,12 +224,15 @@ fn Tracker.start(edit self, name: Name, worker: Worker?, start: Start, at: Size)
       is_begun_by(@attempts[result], line, @attempts)
         and notes_doubts(old @attempts, @attempts, line)
         and cuts_off_rightly(old @attempts, @attempts, line, at)
+        and notes_missing_start(old @missing_starts, @missing_starts, old @attempts, line, at)
     }
   }
 
   var attempt = Attempt { name, worker, start, first_line: at }
   if start is :retry { attempt.retry_line = at }
-  if @parent_for(name, worker) is some(parent) {
+  parents = @possible_parents(name, worker)
+  if parents is some([]) { @missing_starts.push(at) }
+  if parents is some([parent]) {
     attempt.parent = parent
     attempt.worker = worker else @attempts[parent].worker
     if start is :run and @attempts[parent].retry_line is some(retry_line) {
@@ -283,6 +296,7 @@ fn Tracker.finish(
       names_all_finishers(result, @attempts, line, at, @last_crashes.get(worker))
         and notes_doubts(old @attempts, @attempts, line)
         and cuts_off_rightly(old @attempts, @attempts, line, at)
+        and notes_missing_start(old @missing_starts, @missing_starts, old @attempts, line, at)
     }
   }
 
@@ -315,6 +329,7 @@ fn Tracker.finish(
   // recorded as an attempt of its own. Any of the candidates may be over now, in which case its
   // parent can write again.
   @doubt(candidates)
+  if candidates.is_empty() { @missing_starts.push(at) }
   prove if candidates.size > 1 {
     candidates[0] != candidates[1]
       and candidates.has(candidates[0])

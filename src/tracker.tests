@@ -190,3 +190,28 @@ test "an untagged start, a subtest's or another worker's isn't moving on" {
   start = each("=== RUN   B", "[w1] === RUN   B/x", "[w1] === RETRY A/x", "[w2] === RUN   B")
   expect history_of(["[w1] === RUN   A", "=== RUN   C", start]).endings() == [:open, :open, :open]
 }
+
+test "a result lacks a start if it fits no open attempt, and a subtest if none could be its parent" {
+  last = each(
+    "--- PASS: B (0.0s)",
+    "[w2] --- FAIL: A (0.0s)",
+    "[w2] === RUN   A/x",
+    "=== RETRY B/x",
+    "=== RUN   A/x/y",
+    "=== RUN   /x",
+  )
+  expect history_of(["[w1] === RUN   A", "=== RUN   B", "--- PASS: B (0.0s)", last]).missing_starts
+    == [3]
+}
+
+test "a line lacks no start if it's only unsure which attempt is meant" {
+  last = each("--- PASS: A (0.0s)", "=== RUN   A/x", "[w3] --- PASS: B (0.0s)", "=== RETRY C")
+  run = history_of([
+    "[w1] === RUN   A",
+    "[w2] === RUN   A",
+    "=== RUN   B",
+    "[w3] !!! CRASH: killed",
+    last,
+  ])
+  expect run.missing_starts.is_empty()
+}

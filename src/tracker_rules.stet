@@ -176,6 +176,19 @@ spec fn only_the_unfinished_are_listed(
   }
 }
 
+// The lines that lack a start are listed in order, and no others are.
+pub spec fn missing_starts_are_listed(
+  listed: [Size],
+  attempts: [Attempt],
+  lines: [Line],
+  count: Int,
+) -> Bool {
+  opaque
+  count <= lines.size and is_ascending(listed) and every at: Size {
+    listed.has(at) == (at < count and lacks_a_start(lines[at], at, attempts))
+  }
+}
+
 spec fn are_crash_lines(crashes: [Crash], lines: [Line], count: Int) -> Bool {
   count <= lines.size and every k, crash in crashes {
     crash.line < count

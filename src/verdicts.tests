@@ -91,10 +91,12 @@ test code_if_a_is_known {
   [run, failure, run, passes]              => 3
   [run, retry, failure]                    => 3
   ["[w1] ", run, "[w2] ", run, "[w2] ", failure] => 3
-  [failure]                                => 3
-  ["--- FAIL: A/x/y (0.0s)\n"]             => 3
+  [failure]                                => 4
+  ["--- FAIL: A/x/y (0.0s)\n"]             => 4
+  [run, "=== RUN   A/x\n--- FAIL: A/x (0.0s)\n", passes] => 3
   [run, failure, retry, passes]            => 3
-  [failure, "=== RETRY B\n--- PASS: B (0.0s)\n"] => 3
+  [failure, "=== RETRY B\n--- PASS: B (0.0s)\n"] => 4
+  [run, failure, "=== RETRY B\n--- PASS: B (0.0s)\n"] => 3
   [run, passes]                            => 0
   [run, skips]                             => 0
   [run]                                    => 1

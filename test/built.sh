@@ -85,6 +85,14 @@ test "$status" = 4
 grep -n '^x' hiding | cut -d : -f 1 > expected
 sed -n 's/^A marker may be hidden in lines \(.*\)\.$/\1/p' output | tr -d ' ' | tr , '\n' | cmp - expected
 
+# Every start is lost, and each result is named.
+grep -v '=== RUN' parallel > topless
+status=0
+"$PROGRAM" --failures topless > output || status=$?
+test "$status" = 4
+test "$(tail -n 1 output)" = 'Lines shown: 900,000 of 900,000'
+test "$(grep '^A start may be missing before lines 129-144, ' output | tr , '\n' | wc -l)" -eq 6250
+
 # One test in a hundred goes silent, which spoils no later transcript.
 generate 16 | grep -v -e printed -e 'PASS: Test[0-9]*00_' > silent
 status=0

@@ -59,3 +59,24 @@ proof fn no_trouble_without_a_marker(lines: [Line], attempts: [Attempt]) {
   require every attempt in attempts { attempt.ending is :finished(_, _) }
   claim every attempt in attempts { not verdicts.shows_trouble(attempt) }
 }
+
+proof fn missing_starts_tell_all(lines: [Line], history: History) {
+  require tracker.every_attempt_has_a_marker(history.attempts, lines)
+  require tracker.missing_starts_are_listed(
+    history.missing_starts, history.attempts, lines, lines.size,
+  )
+  claim history.missing_starts.is_empty() == no_line_lacks_a_start(lines, history.attempts)
+  claim if history.missing_starts.is_empty() { shows_every_beginning(lines) }
+
+  prove if history.missing_starts.first() is some(at) {
+    history.missing_starts.has(at)
+      and at < lines.size
+      and tracker.lacks_a_start(lines[at], at, history.attempts)
+  }
+
+  // An attempt that's open at a later line was begun by a start marker.
+  prove every attempt in history.attempts {
+    started_name(lines[attempt.first_line]) == attempt.name
+      or attempt.ending.line() == attempt.first_line
+  }
+}

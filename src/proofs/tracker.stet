@@ -96,6 +96,34 @@ proof fn doubts_stay_right(before: [Attempt], after: [Attempt], lines: [Line], a
   claim doubts_are_right(after, lines, at + 1)
 }
 
+spec fn notes_missing_start(
+  before: [Size],
+  after: [Size],
+  attempts: [Attempt],
+  line: Line,
+  at: Size,
+) -> Bool {
+  after == if lacks_a_start(line, at, attempts) { before + [at] } else { before }
+}
+
+proof fn missing_starts_stay(
+  listed_before: [Size],
+  listed_after: [Size],
+  before: [Attempt],
+  after: [Attempt],
+  lines: [Line],
+  at: Size,
+) {
+  require at < lines.size and keeps_the_past(before, after, at)
+  require notes_missing_start(listed_before, listed_after, before, lines[at], at)
+  require missing_starts_are_listed(listed_before, before, lines, at)
+  claim missing_starts_are_listed(listed_after, after, lines, at + 1)
+
+  prove every done in 0..=at {
+    lacks_a_start(lines[done], done, after) == lacks_a_start(lines[done], done, before)
+  }
+}
+
 proof fn parent_stays(
   child: Attempt,
   worker: Worker?,
