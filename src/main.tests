@@ -895,3 +895,51 @@ test "--json lists the lines that lack a start, and --known doesn't let them thr
     expect run_command("--json --known Tax", input: input) == CommandResult { exit_code: 4, stdout }
   })
 }
+
+test "--known doesn't let through a run that ends with an attempt open" with scenarios {
+  input = """
+    [w1] === RUN   Tax
+    [w2] === RUN   Tax
+    [w2] --- FAIL: Tax (0.01s)
+
+    """
+  stdout = """
+    1 test: 1 failed
+      failed           Tax (interrupted, then failed) [known]
+
+    == Tax (started on w1 at line 1): interrupted, with no finishing marker of its own
+    1 | [w1] === RUN   Tax
+
+    == Tax (started on w2 at line 2): failed
+    2 | [w2] === RUN   Tax
+    3 | [w2] --- FAIL: Tax (0.01s)
+
+    """
+  with_tool(() => {
+    expect run_command("--known Tax", input: input) == CommandResult { exit_code: 1, stdout }
+  })
+}
+
+test "a known failure may have an attempt that was interrupted earlier" with scenarios {
+  input = """
+    === RUN   Tax
+    === RETRY Tax
+    --- FAIL: Tax (0.01s)
+
+    """
+  stdout = """
+    1 test: 1 failed
+      failed           Tax (interrupted, then failed) [known]
+
+    == Tax (started at line 1): interrupted, and started again at line 2
+    1 | === RUN   Tax
+
+    == Tax (retried at line 2): failed
+    2 | === RETRY Tax
+    3 | --- FAIL: Tax (0.01s)
+
+    """
+  with_tool(() => {
+    expect run_command("--known Tax", input: input) == CommandResult { exit_code: 3, stdout }
+  })
+}
