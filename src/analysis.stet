@@ -65,6 +65,11 @@ pub fn analyze(input: [u8], known: Set<Name> = Set()) -> Analysis {
     verdicts.only_known_trouble_is_left(result.history.attempts, known)
   }
 
+  // A report that ends with an attempt open may have been cut short, whatever is known to fail.
+  claim if any attempt in result.history.attempts { attempt.ending is :open } {
+    result.status.exit_code == 1
+  }
+
   // Neither 0 nor 3 is given to a report in which a message may hide a marker.
   claim if result.status.exit_code is 0 | 3 {
     every line in result.lines { not report.could_hide_a_marker(line) }

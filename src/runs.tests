@@ -317,3 +317,17 @@ test "a report that lost its top is in doubt just if a test was running at the c
     }
   }
 }
+
+test "a report that lost its end is red just if a test was running at the cut" (seed: u64) {
+  run = calm_run(seed, each(1, 2, 3))
+  text = run.report()
+  lines = text.lines()
+  for cut in 0..lines.size {
+    code = code_if_all_are_known(lines[..cut])
+    if not run.lines[cut].running.is_empty() {
+      expect code == 1
+    } else if run.attempts.any((at, _) => at < cut) {
+      expect code is 0 | 3
+    }
+  }
+}
