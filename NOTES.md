@@ -1,10 +1,7 @@
 # Notes
 
 ## Open questions about the spec
-- Should a known failure make the run red if one of its attempts was interrupted, with no crash? The
-  ticket goes by the verdict, so today `Tax (interrupted, then failed) [known]` can exit with 3. That's
-  so even if the earlier attempt is still open on another worker when the report ends, which may mean
-  that the run was cut short.
+None.
 
 ## Rules that must always hold
 1. A test is never reported as passed without a finishing marker of its own.
@@ -26,8 +23,8 @@
 11. An excerpt has the same verdicts and exit code as the full text.
 12. A known failure, which is a test that `--known` covers and whose verdict is "failed", is still
     reported as failed, and a run that has one never exits with 0.
-13. A crash, an interrupted test, or a failed test that no `--known` covers makes the exit code 1,
-    except under `--compare`.
+13. A crash, an attempt that's still open when the report ends, an interrupted test, or a failed test
+    that no `--known` covers makes the exit code 1, except under `--compare`.
 14. However long their logged lines, workers that share a pipe get the same verdicts as with a file.
 
 ## Other rules

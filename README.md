@@ -47,7 +47,7 @@ exits with 0 if they agree and 1 if they don't. Otherwise the exit code is:
 | Code | Meaning |
 |-|-|
 | 0 | Every test passed or was skipped. |
-| 1 | A test was interrupted, one failed that `--known` doesn't cover, something crashed, or there were no tests. |
+| 1 | A test was interrupted or still running at the end, one failed that `--known` doesn't cover, something crashed, or there were no tests. |
 | 2 | An option was wrong, a `--test` chose nothing, the report couldn't be read, or the output couldn't be written. |
 | 3 | A test needed a retry or is a known failure, and nothing else is wrong. |
 | 4 | It would be 0 or 3, but a line may hide a marker or lacks a start. |
@@ -63,8 +63,8 @@ of its output, and its row in the summary ends with `[known]`:
       failed           Tax (failed, then failed) [known]
 
 If known failures and retries are all that's wrong, the run exits with 3 in place of 1, or with 4 if a
-line may hide a marker or lacks a start. A crash or an interrupted test, even a covered one, still
-gives 1.
+line may hide a marker or lacks a start. A crash, an interrupted test or an attempt that's still open
+when the report ends gives 1, whatever is covered.
 
 The option works with `--failures` and `--test`, and chooses no attempt and drops none. With `--json`
 it changes only the exit code, and it doesn't go with `--compare`.
@@ -153,7 +153,8 @@ byte and splits no UTF-8 character, and each piece is indented so that it can't 
 - `--failures` leaves out a message whose possible owners all passed or were skipped. That can be a
   dead worker's untagged stack trace, if it follows the crash line while only such tests are open.
 - `--known` goes by a test's name and verdict. So it lets a covered test through whatever it failed
-  for, and even if an earlier attempt at it was interrupted without a crash.
+  for, and even if an earlier attempt at it was interrupted without a crash, so long as that attempt
+  ended before the report did.
 
 ## How it's checked
 Proved, for every report:
@@ -179,7 +180,7 @@ Proved, for every report:
   `passed on retry` only if it passed in a retry, and every attempt that went wrong had ended by the
   time that retry began. Every FAIL marker stays on record as a failed attempt of its test.
 - **Exit codes,** without `--compare`. The choice among 0, 1, 3 and 4 follows the table, going by each
-  test's verdict.
+  test's verdict. It's always 1 if the report ends with an attempt open.
   - It's never 0 if there's a FAIL marker, a crash, or a start with no finishing marker of its own.
   - It's 0 if tests ran and all finished, with no failure, retry, crash, line that may hide a marker
     or line that lacks a start.
@@ -189,7 +190,7 @@ Proved, for every report:
 - **Known failures.** `--known` changes no verdict. It can only change the exit code from 1 to 3 or 4,
   and only if a covered test failed. A crash or the verdict `interrupted` always gives 1. So does any
   failed or interrupted attempt at a test that isn't covered, unless a retry made up for it. But a
-  covered test whose verdict is `failed` can give 3 even if one of its attempts never finished.
+  covered test whose verdict is `failed` can give 3 even if one of its attempts was cut off earlier.
 - **The full text** that's printed has one numbered row for each line, with its bytes, and nothing else
   that begins like a row.
 - **An excerpt** that's printed has one numbered row, with its bytes, for each line that a chosen

@@ -81,9 +81,9 @@ pub fn analyze(input: [u8], known: Set<Name> = Set()) -> Analysis {
       and shows_every_beginning(result.lines)
   }
 
-  // It exits with 1 just when there's a crash, an interrupted test, a failed one that isn't
-  // covered, or no test. Otherwise it's 4 if a marker may be hidden or a line lacks a start, 3 if a
-  // test failed or needed a retry, and else 0.
+  // It exits with 1 just when there's a crash, an attempt that's still open, an interrupted test, a
+  // failed one that isn't covered, or no test. Otherwise it's 4 if a marker may be hidden or a line
+  // lacks a start, 3 if a test failed or needed a retry, and else 0.
   claim result.status.exit_code
     == exit_code_for(result.lines, result.history.attempts, result.tests, known)
 
@@ -98,7 +98,9 @@ pub fn analyze(input: [u8], known: Set<Name> = Set()) -> Analysis {
   prove no_abandoned_test_passes(lines, history.attempts, tests)
   proof missing_starts_tell_all(lines, history)
   is_in_doubt = lines.any(line => line.may_hide_marker) or not history.missing_starts.is_empty()
-  status = verdicts.status(tests, not history.crashes.is_empty(), is_in_doubt, known)
+  was_cut_short =
+    not history.crashes.is_empty() or history.attempts.any(attempt => attempt.ending is :open)
+  status = verdicts.status(tests, was_cut_short, is_in_doubt, known)
   prove if status.exit_code == 0 { every_start_has_its_own_finish(lines, history) } by {
     starts_are_paired(lines, history)
   }
@@ -133,6 +135,7 @@ pub proof fn known_names_hide_nothing_new(input: [u8], known: Set<Name>) {
 
 spec fn exit_code_for(lines: [Line], attempts: [Attempt], tests: [Test], known: Set<Name>) -> Int {
   if tests.size == 0 or any line in lines { line.event is :crash } { return 1 }
+  if any attempt in attempts { attempt.ending is :open } { return 1 }
   if any each in tests { verdicts.makes_the_run_red(each, known) } { return 1 }
   if any line in lines { report.could_hide_a_marker(line) } { return 4 }
   if not no_line_lacks_a_start(lines, attempts) { return 4 }

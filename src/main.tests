@@ -760,6 +760,7 @@ table Story   | lines: Str {
   is_flaky    | "=== RUN   @\n--- FAIL: @ (0.0s)\n=== RETRY @\n--- PASS: @ (0.0s)\n"
   goes_silent | "=== RUN   @\n"
   crashes     | "=== RUN   @\n!!! CRASH: killed\n=== RETRY @\n--- FAIL: @ (0.0s)\n"
+  is_cut_off  | "[w1] === RUN   @\n[w2] === RUN   @\n[w2] --- FAIL: @ (0.0s)\n"
   is_hidden   | "x--- FAIL: @ (0.0s)\n"
   has_no_top  | "--- FAIL: @ (0.0s)\n"
   fails_below | "=== RUN   @\n=== RUN   @/x\n--- FAIL: @/x (0.0s)\n--- PASS: @ (0.0s)\n"
@@ -768,8 +769,9 @@ table Story   | lines: Str {
 type Stories = List<(TestName, Story)> where it.size <= 3
 
 // A slow model of --known, from the ticket's words. It starts from the text without the option.
-fn model_known(plain: CommandResult, names: [Str]) -> CommandResult {
-  var stdout = "", has_known_failure = false, is_red = plain.stdout.contains(" crashed at line ")
+fn model_known(plain: CommandResult, names: [Str], ends_open: Bool) -> CommandResult {
+  var stdout = "", has_known_failure = false
+  var is_red = ends_open or plain.stdout.contains(" crashed at line ")
   for row in plain.stdout.lines() {
     is_failed = row.starts_with("  failed ")
     is_known = is_failed
@@ -791,12 +793,14 @@ test "--known does what a slow model does to the answer without it" (stories: St
   names = each("A", "A/x", "AB A/x/y Gone").words().list()
   known = names.map(name => "--known {name}").join(" ")
   with_tool(() => {
+    full = run_command("", input: input)
+    ends_open = full.stdout.contains("with no finishing marker of its own")
     for options in ["", "--failures", "--test A"] {
       expect run_command("{options} {known}", input: input)
-        == model_known(run_command(options, input: input), names)
+        == model_known(run_command(options, input: input), names, ends_open)
     }
 
-    exit_code = model_known(run_command("", input: input), names).exit_code
+    exit_code = model_known(full, names, ends_open).exit_code
     expect run_command("--json {known}", input: input)
       == CommandResult { ..run_command("--json", input: input), exit_code }
   })

@@ -173,39 +173,39 @@ pub table Status  | exit_code: u8 {
   in_doubt        | 4
 }
 
-// A run with no tests hasn't passed. Nor has one with a crash, which may have kept some from
-// starting. A hidden marker or a missing start could stand for a failure or a crash, so it leaves a
-// run in doubt at best.
+// A run with no tests hasn't passed. Nor has one that was cut short, by a crash or with an attempt
+// still open, which may have kept some from starting. A hidden marker or a missing start could
+// stand for a failure or a crash, so it leaves a run in doubt at best.
 pub fn status(
   tests: [Test],
-  had_crash: Bool,
+  was_cut_short: Bool,
   is_in_doubt: Bool,
   known: Set<Name> = Set(),
 ) -> Status {
   // Only a run in which nothing went wrong exits with 0.
   claim (result.exit_code == 0)
-    == (not had_crash
+    == (not was_cut_short
       and not is_in_doubt
       and tests.size > 0
       and every each in tests { each.verdict is :passed | :skipped })
 
   // It exits with 3 if the only trouble was known failures, or was put right by retries.
   claim (result.exit_code == 3)
-    == (not had_crash
+    == (not was_cut_short
       and not is_in_doubt
       and (any each in tests { each.verdict is :passed_on_retry | :failed })
       and every each in tests { not makes_the_run_red(each, known) })
 
   // It exits with 4 if only that doubt keeps it from those two, and otherwise with 1.
   claim (result.exit_code == 4)
-    == (not had_crash
+    == (not was_cut_short
       and is_in_doubt
       and tests.size > 0
       and every each in tests { not makes_the_run_red(each, known) })
 
   has_new_trouble =
     tests.any(each => each.verdict is :failed | :interrupted and not each.is_known_failure(known))
-  if had_crash or tests.is_empty() or has_new_trouble {
+  if was_cut_short or tests.is_empty() or has_new_trouble {
     :not_passed
   } else if is_in_doubt {
     :in_doubt

@@ -90,7 +90,7 @@ test code_if_a_is_known {
   [run, failure, retry, failure]           => 3
   [run, failure, run, passes]              => 3
   [run, retry, failure]                    => 3
-  ["[w1] ", run, "[w2] ", run, "[w2] ", failure] => 3
+  ["[w1] ", run, "[w2] ", run, "[w2] ", failure] => 1
   [failure]                                => 4
   ["--- FAIL: A/x/y (0.0s)\n"]             => 4
   [run, "=== RUN   A/x\n--- FAIL: A/x (0.0s)\n", passes] => 3
