@@ -947,3 +947,137 @@ test "a known failure may have an attempt that was interrupted earlier" with sce
     expect run_command("--known Tax", input: input) == CommandResult { exit_code: 3, stdout }
   })
 }
+
+test "a dead worker's stack trace is shown with the test that it was running" with scenarios {
+  input = """
+    [w1] === RUN   A
+    [w2] === RUN   B
+    [w2] !!! CRASH: panic
+    goroutine 1 [running]:
+    [w1] --- PASS: A (0.01s)
+
+    """
+  stdout = """
+    2 tests: 1 passed, 1 interrupted
+      interrupted      B
+
+    Worker w2 crashed at line 3
+      unfinished: B (started on w2 at line 2)
+
+    == B (started on w2 at line 2): interrupted by the crash at line 3
+    2 | [w2] === RUN   B
+    3 | [w2] !!! CRASH: panic
+    4 ? goroutine 1 [running]:
+    Line 4 may be from A (started on w1 at line 1).
+
+    Lines shown: 3 of 5
+
+    """
+  with_tool(() => {
+    expect run_command("--failures", input: input) == CommandResult { exit_code: 1, stdout }
+    expect run_command("--test B", input: input) == CommandResult { exit_code: 1, stdout }
+  })
+}
+
+test "a trace may be from any crash since the last start or finishing marker" with scenarios {
+  input = """
+    [w1] === RUN   A
+    [w2] === RUN   B
+    [w2]     === RUN   B/x
+    [w3] === RUN   C
+    [w2] !!! CRASH: panic
+    trace one
+    [w1]     still here
+    [w3] !!! CRASH: panic
+    trace two
+    [w2] === RUN   D
+    later
+    [w2] --- PASS: D (0.01s)
+    [w1] --- PASS: A (0.01s)
+
+    """
+  stdout = """
+    5 tests: 2 passed, 3 interrupted
+      passed           A
+      interrupted      B
+      interrupted      B/x
+      interrupted      C
+      passed           D
+
+    Worker w2 crashed at line 5
+      unfinished: B (started on w2 at line 2)
+      unfinished: B/x (started on w2 at line 3)
+
+    Worker w3 crashed at line 8
+      unfinished: C (started on w3 at line 4)
+
+    == A (started on w1 at line 1): passed
+     1 | [w1] === RUN   A
+     7 | [w1]     still here
+    13 | [w1] --- PASS: A (0.01s)
+    It may also have written lines 6, 9, 11.
+
+    == B (started on w2 at line 2): interrupted by the crash at line 5
+     2 | [w2] === RUN   B
+
+    == B/x (started on w2 at line 3): interrupted by the crash at line 5
+     3 | [w2]     === RUN   B/x
+     5 | [w2] !!! CRASH: panic
+    It may also have written lines 6, 9.
+
+    == C (started on w3 at line 4): interrupted by the crash at line 8
+     4 | [w3] === RUN   C
+     8 | [w3] !!! CRASH: panic
+    It may also have written lines 6, 9.
+
+    == D (started on w2 at line 10): passed
+    10 | [w2] === RUN   D
+    12 | [w2] --- PASS: D (0.01s)
+    It may also have written line 11.
+
+    == Uncertain: A (started on w1 at line 1) or B/x (started on w2 at line 3) or C (started on w3 at line 4)
+     6 | trace one
+     9 | trace two
+
+    == Uncertain: A (started on w1 at line 1) or D (started on w2 at line 10)
+    11 | later
+
+    """
+  with_tool(() => {
+    expect run_command("", input: input) == CommandResult { exit_code: 1, stdout }
+  })
+}
+
+test "a trace stays outside any test if none is open" with scenarios {
+  input = """
+    [w2] --- PASS: A (0.01s)
+    [w2] === RUN   B
+    [w2] !!! CRASH: panic
+    goroutine 1 [running]:
+
+    """
+  stdout = """
+    2 tests: 1 passed, 1 interrupted
+      interrupted      B
+
+    Worker w2 crashed at line 3
+      unfinished: B (started on w2 at line 2)
+
+    A start may be missing before line 1.
+
+    == B (started on w2 at line 2): interrupted by the crash at line 3
+    2 | [w2] === RUN   B
+    3 | [w2] !!! CRASH: panic
+
+    == Other lines
+    1 | [w2] --- PASS: A (0.01s)
+    4 | goroutine 1 [running]:
+    Line 1 may be from A (unmatched marker on w2 at line 1).
+
+    Lines shown: 4 of 4
+
+    """
+  with_tool(() => {
+    expect run_command("--failures", input: input) == CommandResult { exit_code: 1, stdout }
+  })
+}
