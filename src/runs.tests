@@ -245,15 +245,42 @@ test "a test that went wrong, and never passed after that, is still failing" (se
   }
 }
 
+fn shown_lines(found: analysis.Analysis, failures: Bool, tests: [Text]) -> List<Size> {
+  choice = excerpt.Choice { failures, names: Set.of(tests.map(name => copy name.bytes)) }
+  excerpt.sections(choice, found.lines, found.history).flat_map(each => copy each.lines)
+}
+
 test "--failures has all that a bad attempt really wrote, whichever tags are lost" (seed: u64) {
   run = simulate_run(seed, each(2, 4), each(Tags.kept, Tags.some_lost))
-  found = analysis.analyze(run.report())
-  choice = excerpt.Choice { failures: true, names: Set() }
-  shown = excerpt.sections(choice, found.lines, found.history).flat_map(each => copy each.lines)
+  shown = shown_lines(analysis.analyze(run.report()), true, [])
   for at, line in run.lines {
     went_well = line.writer is some(writer) and run.attempts[writer].outcome is :passed | :skipped
     if line.step.action is :crash or (line.writer is not none and not went_well) {
       expect shown.has(at)
+    }
+  }
+}
+
+// The attempts whose workers died since the last start or finishing marker before line `at`. Any of
+// them may still be printing a stack trace.
+fn Run.dying(self, at: Size) -> List<Size> {
+  marker =
+    @lines[..at].find_last_where(line => line.step.action is :run(_) | :retry(_) | :finish(_))
+  @lines[(marker else 0)..at].filter_map(line => line.killed.last())
+}
+
+test "--failures and --test have a dead worker's trace, whichever tags are lost" (seed: u64) {
+  run = simulate_run(seed, each(2, 4), each(Tags.kept, Tags.some_lost))
+  found = analysis.analyze(run.report())
+  for at, line in run.lines {
+    if line.step.action is not :print(_) { continue }
+    for writer in run.dying(at) {
+      expect shown_lines(found, true, []).has(at)
+
+      // With no test left running, the trace may be outside any test.
+      if line.running.is_empty() { continue }
+      expect first_lines(found.history, found.history.owners[at]).has(writer)
+      expect shown_lines(found, false, [copy run.attempts[writer].name]).has(at)
     }
   }
 }

@@ -36,6 +36,7 @@ pub fn track(lines: [Line]) -> History {
   claim every_result_is_owned(result.owners, result.attempts, lines, lines.size)
   claim every_writer_is_named(result.owners, result.attempts, lines, lines.size)
   claim waiting_parents_are_left_out(result.owners, result.attempts, lines, lines.size)
+  claim no_trace_is_given_away(result.owners, lines)
   claim every_crash_is_reported(result.crashes, result.attempts, lines, lines.size)
   claim only_the_unfinished_are_listed(result.crashes, result.attempts, lines)
   claim missing_starts_are_listed(result.missing_starts, result.attempts, lines, lines.size)

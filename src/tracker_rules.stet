@@ -148,6 +148,32 @@ spec fn waiting_parents_are_left_out(
   }
 }
 
+// A line that could be a crash's stack trace is never given to other attempts alone.
+spec fn no_trace_is_given_away(owners: [List<AttemptId>], lines: [Line]) -> Bool {
+  opaque
+  owners.size == lines.size and every at in 0..lines.size {
+    every crash in 0..at {
+      if could_be_trace(at, crash, lines) and owners[at].size > 0 {
+        every id in owners[crash] { owners[at].has(id) }
+      }
+    }
+  }
+}
+
+// Line `at` is an untagged message, with no start or finishing marker between this crash and it.
+spec fn could_be_trace(at: Int, crash: Int, lines: [Line]) -> Bool {
+  is_recent_crash(crash, lines, at)
+    and at < lines.size
+    and lines[at].event is :message
+    and lines[at].worker is none
+}
+
+spec fn is_recent_crash(crash: Int, lines: [Line], at: Int) -> Bool {
+  0 <= crash < at <= lines.size
+    and lines[crash].event is :crash
+    and every between in crash + 1..at { lines[between].event is :message | :crash }
+}
+
 // Each crash comes with every attempt that it could have left unfinished.
 spec fn every_crash_is_reported(
   crashes: [Crash],
