@@ -42,6 +42,8 @@ None.
   could have written. So if an untagged test dies in a named worker's crash, it's a possible owner of
   later lines, even where the old reader is right that it's over.
 - A crash line that names no worker is the whole runner's, and interrupts every open test.
+- A crash line is no message, so it doesn't get the owners of an earlier crash line, and doesn't end
+  that one's trace. Nor does a line that only may hide a marker.
 - A marker or a tag that a test prints directly is taken as real. An untagged marker can finish a
   test whose start has a tag.
 - A retry on one worker doesn't replace an attempt that's still open on another, since that attempt

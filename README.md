@@ -94,12 +94,14 @@ shortened here:
     == TestSync/upload (started on w2 at line 4): interrupted by the crash at line 9
      4 | [w2]     === RUN   TestSync/upload
      9 | [w2] !!! CRASH: signal: killed
+    10 ? cache is warm
     It may also have written line 5, shown above.
+    Line 10 may be from TestCart (retried on w1 at line 8).
 
     == Other lines
      1 | starting 2 workers
 
-    Lines shown: 10 of 13
+    Lines shown: 11 of 13
 
 The summary is the whole report's, but lists a test that passed or was skipped only if `--test`
 chose it. The chosen attempts follow in the order that they began, each with every line that it
@@ -122,6 +124,10 @@ very start of the line, is passed over.
 A worker runs one test at a time, with its subtests. So with a tagged `RUN` or `RETRY` of a name that
 has no `/`, the worker has *moved on*, and every open attempt that's known to be on it is interrupted.
 In JSON, `interrupted_by` is then `moved_on`, and `ended_at` is that line.
+
+A dead worker's stack trace can follow its crash line, with no tag. So from a crash line up to the next
+start or finishing marker, of any worker, each owner of the crash line is also a possible owner of
+every untagged message. But a message that no open test could have written stays outside any test.
 
 A marker that follows a color code, or output with no newline, is a message. So a message *may hide
 a marker* if it has `=== RUN   `, `=== RETRY `, `--- PASS: `, `--- FAIL: `, `--- SKIP: ` or
@@ -150,8 +156,12 @@ byte and splits no UTF-8 character, and each piece is indented so that it can't 
   isn't logged: what a test prints directly, as with `Print`, or a marker with a very long name or
   crash reason. So can it inside a shorter one, on a system whose `PIPE_BUF` is less than Linux's
   (512 bytes on macOS), or on an output that doesn't keep writes whole, such as a socket.
-- `--failures` leaves out a message whose possible owners all passed or were skipped. That can be a
-  dead worker's untagged stack trace, if it follows the crash line while only such tests are open.
+- `--failures` leaves out a message whose possible owners all passed or were skipped.
+- A stack trace, or the rest of one, that comes after any worker's next start or finishing marker goes
+  only to the tests that are open then. `--test` on the test that crashed drops it, and so does
+  `--failures` if those tests all passed or were skipped.
+- A trace that comes while no test is open is outside any test. `--failures` shows it, and `--test`
+  doesn't.
 - `--known` goes by a test's name and verdict. So it lets a covered test through whatever it failed
   for, and even if an earlier attempt at it was interrupted without a crash, so long as that attempt
   ended before the report did.
@@ -171,8 +181,9 @@ Proved, for every report:
 - **Moving on.** Once a worker has moved on, the attempts known to be on it are over and own no later
   line. A test that it left unfinished never gets the verdict `passed` or `skipped`.
 - **Owners.** A message or a crash line is given to exactly the attempts that were open, not on
-  another worker and not waiting for a subtest. A finishing marker is given to those that it fits,
-  and to its own attempt if it's unmatched.
+  another worker and not waiting for a subtest. If there are any, an untagged message also goes to
+  the owners of each crash line since the last start or finishing marker. A finishing marker is given
+  to those that it fits, and to its own attempt if it's unmatched.
 - **Missing starts.** Exactly the lines that lack a start are found.
 - **Crashes.** Each is recorded once, with exactly the attempts that were open, could have been on
   that worker, and never finished.
@@ -227,7 +238,9 @@ Only tested:
 - That the rules fit what a runner does. Simulated parallel runs, with tags dropped at random, check
   the owners, outcomes and verdicts against what really happened. When a finishing marker is lost,
   they check the owners again from that worker's next marker on. A run that went wrong isn't green
-  when every marker that shows it is hidden behind a color code or unindented output.
+  when every marker that shows it is hidden behind a color code or unindented output. A dead worker's
+  trace is in both excerpts, within the limits above. A run that's cut at any line while a test is
+  running gives 4 if it lost its top, and 1 if it lost its end.
 
 The report is held in memory. A million lines from 16 workers take under a second and about 400 MB,
 or 700 MB as JSON. With `--failures` they take half as long if few tests fail, and about a second if

@@ -20,12 +20,12 @@ It may also have written line 5.
 == TestSync/upload (started on w2 at line 4): interrupted by the crash at line 9
  4 | [w2]     === RUN   TestSync/upload
  9 | [w2] !!! CRASH: signal: killed
-It may also have written line 5.
+It may also have written lines 5, 10.
 
 == TestCart (retried on w1 at line 8): passed
  8 | [w1] === RETRY TestCart
-10 | cache is warm
 11 | [w1] --- PASS: TestCart (0.01s)
+It may also have written line 10.
 
 == TestTax (started on w1 at line 12): failed
 12 | [w1] === RUN   TestTax
@@ -33,6 +33,9 @@ It may also have written line 5.
 
 == Uncertain: TestCart (started on w1 at line 2) or TestSync/upload (started on w2 at line 4)
  5 | connection reset
+
+== Uncertain: TestSync/upload (started on w2 at line 4) or TestCart (retried on w1 at line 8)
+10 | cache is warm
 
 == Outside any test
  1 | starting 2 workers

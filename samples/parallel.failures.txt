@@ -21,7 +21,9 @@ Line 5 may be from TestSync/upload (started on w2 at line 4).
 == TestSync/upload (started on w2 at line 4): interrupted by the crash at line 9
  4 | [w2]     === RUN   TestSync/upload
  9 | [w2] !!! CRASH: signal: killed
+10 ? cache is warm
 It may also have written line 5, shown above.
+Line 10 may be from TestCart (retried on w1 at line 8).
 
 == TestTax (started on w1 at line 12): failed
 12 | [w1] === RUN   TestTax
@@ -30,4 +32,4 @@ It may also have written line 5, shown above.
 == Other lines
  1 | starting 2 workers
 
-Lines shown: 10 of 13
+Lines shown: 11 of 13

@@ -94,7 +94,7 @@ pub fn analyze(input: [u8], known: Set<Name> = Set()) -> Analysis {
   tests = verdicts.judge(history.attempts)
 
   // These two steps keep the proof quick, by coming before the facts about the status.
-  prove no_owner_was_left_behind(lines, history)
+  proof owners_move_on(lines, history)
   prove no_abandoned_test_passes(lines, history.attempts, tests)
   proof missing_starts_tell_all(lines, history)
   is_in_doubt = lines.any(line => line.may_hide_marker) or not history.missing_starts.is_empty()

@@ -279,7 +279,7 @@ test "a test that its worker moved on from gets no late result, and no later cra
 
     == D (started on w1 at line 4): interrupted by the crash at line 6
     4 | [w1] === RUN   D
-    It may also have written line 6.
+    It may also have written lines 6-7.
 
     == B (unmatched marker on w1 at line 5): passed
     5 | [w1] --- PASS: B (0.01s)
@@ -287,7 +287,7 @@ test "a test that its worker moved on from gets no late result, and no later cra
     == Uncertain: A (started at line 1) or D (started on w1 at line 4)
     6 | [w1] !!! CRASH: killed
 
-    == Uncertain: A (started at line 1) or C (started on w2 at line 3)
+    == Uncertain: A (started at line 1) or C (started on w2 at line 3) or D (started on w1 at line 4)
     7 | x[w2] --- SKIP: C (0.00s)
 
     """

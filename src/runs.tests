@@ -147,7 +147,14 @@ test "if the markers name their workers, the reader finds exactly what happened"
   expect history.attempts.map(attempt => (attempt.name.utf8_lossy(), attempt.outcome()))
     == run.attempts.map((_, real) => (copy real.name, real.outcome))
   for at, line in run.lines {
-    expected = if line.is_tagged { [line.writer].filter_map(each => each) } else { line.running }
+    expected = if line.is_tagged {
+      [line.writer].filter_map(each => each)
+    } else if line.running.is_empty() {
+      []
+    } else {
+      (line.running + run.dying(at)).sorted()
+    }
+
     expect first_lines(history, history.owners[at]) == expected
   }
 

@@ -34,8 +34,8 @@ pub fn track(lines: [Line]) -> History {
   claim no_marker_is_shared(result.attempts)
   claim no_result_is_lost(result.attempts, lines, lines.size)
   claim every_result_is_owned(result.owners, result.attempts, lines, lines.size)
-  claim every_writer_is_named(result.owners, result.attempts, lines, lines.size)
-  claim waiting_parents_are_left_out(result.owners, result.attempts, lines, lines.size)
+  claim has_exactly_its_writers(result.owners, result.attempts, lines)
+  claim only_parents_are_left_out(result.owners, result.attempts, lines)
   claim no_trace_is_given_away(result.owners, lines)
   claim every_crash_is_reported(result.crashes, result.attempts, lines, lines.size)
   claim only_the_unfinished_are_listed(result.crashes, result.attempts, lines)
@@ -89,12 +89,48 @@ pub fn track(lines: [Line]) -> History {
   }
 
   Tracker { attempts, crashes, missing_starts, .. } = take tracker
+  spec open_owners = owners
+  add_traces(edit owners, lines)
+  proof traces_complete_the_owners(open_owners, owners, attempts, lines)
   History {
     crashes: crashes.map(crash => without_survivors(crash, attempts)),
     attempts,
     owners,
     missing_starts,
   }
+}
+
+// A dead worker's stack trace has no tag, and can come after its crash line. So until the next
+// start or finishing marker, that line's owners could have written any untagged message too. One
+// that no open attempt could have written stays outside any test, as the old reader has it.
+fn add_traces(edit owners: List<List<AttemptId>>, lines: [Line]) {
+  proved require owners.size == lines.size
+  proved require every ids in owners { is_ascending(ids) }
+  claim has_traces(old owners, owners, lines, lines.size)
+
+  var dying = Set<AttemptId>()
+  for at, line in lines {
+    invariant has_traces(old owners, owners, lines, at)
+    invariant every later in at..lines.size { owners[later] == (old owners)[later] }
+    invariant every id: AttemptId {
+      dying.has(id) == owns_a_recent_crash(id, old owners, lines, at)
+    }
+
+    match line.event {
+      :run(_) | :retry(_) | :finish(_, _) => dying = Set()
+      :crash => dying.extend(owners[at])
+      :message => if not dying.is_empty() and line.worker is none and not owners[at].is_empty() {
+        owners[at] = ascending_union(owners[at], dying)
+      }
+    }
+  }
+}
+
+fn ascending_union(ids: [AttemptId], more: Set<AttemptId>) -> List<AttemptId> {
+  claim is_ascending(result)
+  claim every id: AttemptId { result.has(id) == (ids.has(id) or more.has(id)) }
+
+  Set.of(ids).union(more).into_list().sorted()
 }
 
 // A suspect that went on to finish must have been on another worker.

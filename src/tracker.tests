@@ -110,7 +110,33 @@ test "a worker's crash interrupts its tests and no others" {
   ])
   expect run.endings() == [:cut_off(:crash, 3), :cut_off(:crash, 3), :finished(:passed, 5)]
   expect run.crashes == [Crash { line: 3, worker: "w1", victims: [0, 1], suspects: [] }]
-  expect run.owners[3] == [1] and run.owners[4] == [2]
+  expect run.owners[3] == [1] and run.owners[4] == [1, 2]
+}
+
+test "a trace ends at any start or finishing marker, and at nothing else" {
+  (line, owners) = each(
+    ("[w3] === RUN   C", [0, 2]),
+    ("[w3] === RETRY C", [0, 2]),
+    ("[w3] --- SKIP: C (0.0s)", [0]),
+    ("x[w3] === RUN   C", [0, 1]),
+    ("[w1] tagged", [0, 1]),
+    ("[w3] !!! CRASH: idle", [0, 1]),
+  )
+  run = history_of(["[w1] === RUN   A", "[w2] === RUN   B", "[w2] !!! CRASH: panic", line, "trace"])
+  expect run.owners[4] == owners
+}
+
+test "a tagged message or a later crash line is no part of a trace" {
+  run = history_of([
+    "[w1] === RUN   A",
+    "[w2] === RUN   B",
+    "[w2] !!! CRASH: panic",
+    "[w1] tagged",
+    "[w2] tagged",
+    "!!! CRASH: killed",
+    "trace",
+  ])
+  expect run.owners[3..] == [[0], [], [0], []]
 }
 
 test "the runner's crash interrupts every test, and a late marker doesn't undo that" {

@@ -103,7 +103,7 @@ pub spec fn no_result_is_lost(attempts: [Attempt], lines: [Line], count: Int) ->
   }
 }
 
-spec fn every_result_is_owned(
+pub spec fn every_result_is_owned(
   owners: [List<AttemptId>],
   attempts: [Attempt],
   lines: [Line],
@@ -122,28 +122,37 @@ spec fn every_result_is_owned(
   }
 }
 
-spec fn every_writer_is_named(
+// A message or a crash line belongs to the attempts that could write then. If there are any, a line
+// that could be a crash's trace also belongs to those that could have written the crash line.
+pub spec fn has_exactly_its_writers(
   owners: [List<AttemptId>],
   attempts: [Attempt],
   lines: [Line],
-  count: Int,
 ) -> Bool {
-  owners.size == count and count <= lines.size and every at in 0..count {
+  opaque
+  owners.size == lines.size and every at, ids in owners {
     if lines[at].event is :message | :crash {
-      names_all_writers(owners[at], attempts, lines[at].worker, at)
+      (every id in ids { id < attempts.size }) and every id in 0..attempts.size {
+        ids.has(id)
+          == (could_write(id, attempts, lines, at)
+            or ((any other in 0..attempts.size { could_write(other, attempts, lines, at) })
+              and any crash in 0..at {
+                could_be_trace(at, crash, lines) and could_write(id, attempts, lines, crash)
+              }))
+      }
     }
   }
 }
 
-spec fn waiting_parents_are_left_out(
+spec fn only_parents_are_left_out(
   owners: [List<AttemptId>],
   attempts: [Attempt],
   lines: [Line],
-  count: Int,
 ) -> Bool {
-  owners.size == count and count <= lines.size and every at in 0..count {
+  opaque
+  owners.size == lines.size and every at, ids in owners {
     if lines[at].event is :message | :crash {
-      leaves_out_the_waiting(owners[at], attempts, lines, at)
+      leaves_out_only_parents(ids, attempts, lines[at].worker, at)
     }
   }
 }
@@ -161,7 +170,7 @@ spec fn no_trace_is_given_away(owners: [List<AttemptId>], lines: [Line]) -> Bool
 }
 
 // Line `at` is an untagged message, with no start or finishing marker between this crash and it.
-spec fn could_be_trace(at: Int, crash: Int, lines: [Line]) -> Bool {
+pub spec fn could_be_trace(at: Int, crash: Int, lines: [Line]) -> Bool {
   is_recent_crash(crash, lines, at)
     and at < lines.size
     and lines[at].event is :message
@@ -399,40 +408,34 @@ spec fn could_finish(line: Line, attempt: Attempt) -> Bool {
     and not are_different(attempt.worker, line.worker)
 }
 
-// Every owner was open at that line. An open attempt is left out only while it waits for a subtest.
-spec fn names_all_writers(
+// An open attempt is left out only while it has an open subtest.
+spec fn leaves_out_only_parents(
   owners: [AttemptId],
   attempts: [Attempt],
   worker: Worker?,
   at: Int,
 ) -> Bool {
-  (every id in owners { id < attempts.size and was_open_on(attempts[id], worker, at) })
-    and every id in 0..attempts.size {
-      if was_open_on(attempts[id], worker, at) and not owners.has(id) {
-        any child in 0..attempts.size {
-          was_open_on(attempts[child], none, at) and is_subtest_of(attempts[child], attempts[id])
-        }
+  every id in 0..attempts.size {
+    if was_open_on(attempts[id], worker, at) and not owners.has(id) {
+      any child in 0..attempts.size {
+        was_open_on(attempts[child], none, at) and is_subtest_of(attempts[child], attempts[id])
       }
     }
+  }
 }
 
-// An attempt that's open on the line's worker is left out just when one of its subtests is surely
-// still running.
-spec fn leaves_out_the_waiting(
-  owners: [AttemptId],
-  attempts: [Attempt],
-  lines: [Line],
-  at: Int,
-) -> Bool {
+// The attempt was open on the line's worker, and none of its subtests was surely still running.
+pub spec fn could_write(id: Int, attempts: [Attempt], lines: [Line], at: Int) -> Bool {
   opaque
-  0 <= at < lines.size and every id, attempt in attempts {
-    if was_open_on(attempt, lines[at].worker, at) {
-      owners.has(id) == not any child in attempts {
-        child.parent == id
-          and was_open_on(child, none, at)
-          and not may_have_finished(child, lines, at)
-      }
-    }
+  0 <= id < attempts.size
+    and 0 <= at < lines.size
+    and was_open_on(attempts[id], lines[at].worker, at)
+    and not is_waiting(id, attempts, lines, at)
+}
+
+spec fn is_waiting(id: Int, attempts: [Attempt], lines: [Line], at: Int) -> Bool {
+  any child in attempts {
+    child.parent == id and was_open_on(child, none, at) and not may_have_finished(child, lines, at)
   }
 }
 

@@ -102,5 +102,16 @@ test "$(head -n 1 output)" = '100,000 tests: 99,008 passed, 992 interrupted'
 test "$(grep -c 'interrupted when its worker moved on' output)" = 992
 test "$(grep -c '^== Uncertain' output)" = 0
 
+# A crash's trace has a million lines, and each is kept.
+{
+  printf '[w1] === RUN   A\n[w2] === RUN   B\n[w2] !!! CRASH: panic\n'
+  seq 1000000
+  printf '[w1] --- PASS: A (0.01s)\n'
+} > crashed
+status=0
+"$PROGRAM" --failures crashed > output || status=$?
+test "$status" = 1
+test "$(tail -n 1 output)" = 'Lines shown: 1,000,002 of 1,000,004'
+
 generate 1 > sequential
 test "$("$PROGRAM" --compare sequential)" = 'The readers agree.'

@@ -80,3 +80,23 @@ proof fn missing_starts_tell_all(lines: [Line], history: History) {
       or attempt.ending.line() == attempt.first_line
   }
 }
+
+proof fn owners_move_on(lines: [Line], history: History) {
+  require tracker.workers_run_one_test_at_a_time(history.attempts, lines, lines.size)
+  require tracker.every_start_is_owned(history.owners, history.attempts, lines, lines.size)
+  require tracker.every_result_is_owned(history.owners, history.attempts, lines, lines.size)
+  require tracker.has_exactly_its_writers(history.owners, history.attempts, lines)
+  claim no_owner_was_left_behind(lines, history)
+
+  // Moving on takes a start marker, which ends any trace.
+  prove every id, attempt in history.attempts {
+    every moved in attempt.first_line + 1..lines.size {
+      if tracker.moves_on_from(lines[moved], attempt) {
+        every at in moved + 1..lines.size {
+          not tracker.could_write(id, history.attempts, lines, at)
+            and every crash in 0..=moved { not tracker.could_be_trace(at, crash, lines) }
+        }
+      }
+    }
+  }
+}

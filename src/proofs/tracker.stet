@@ -43,6 +43,57 @@ spec fn is_before(attempt: Attempt, at: Int) -> Bool {
   }
 }
 
+// The next two are about the owners before any traces are added.
+spec fn every_writer_is_named(
+  owners: [List<AttemptId>],
+  attempts: [Attempt],
+  lines: [Line],
+  count: Int,
+) -> Bool {
+  owners.size == count and count <= lines.size and every at in 0..count {
+    if lines[at].event is :message | :crash {
+      names_all_writers(owners[at], attempts, lines[at].worker, at)
+    }
+  }
+}
+
+spec fn waiting_parents_are_left_out(
+  owners: [List<AttemptId>],
+  attempts: [Attempt],
+  lines: [Line],
+  count: Int,
+) -> Bool {
+  owners.size == count and count <= lines.size and every at in 0..count {
+    if lines[at].event is :message | :crash {
+      leaves_out_the_waiting(owners[at], attempts, lines, at)
+    }
+  }
+}
+
+spec fn names_all_writers(
+  owners: [AttemptId],
+  attempts: [Attempt],
+  worker: Worker?,
+  at: Int,
+) -> Bool {
+  (every id in owners { id < attempts.size and was_open_on(attempts[id], worker, at) })
+    and leaves_out_only_parents(owners, attempts, worker, at)
+}
+
+spec fn leaves_out_the_waiting(
+  owners: [AttemptId],
+  attempts: [Attempt],
+  lines: [Line],
+  at: Int,
+) -> Bool {
+  opaque
+  0 <= at < lines.size and every id, attempt in attempts {
+    if was_open_on(attempt, lines[at].worker, at) {
+      owners.has(id) == not is_waiting(id, attempts, lines, at)
+    }
+  }
+}
+
 // This is `names_all_writers` for the line that's being read.
 spec fn are_open_writers(owners: [AttemptId], attempts: [Attempt], worker: Worker?) -> Bool {
   (every id in owners {
@@ -322,4 +373,56 @@ proof fn workers_keep_to_one_test(before: [Attempt], after: [Attempt], lines: [L
   require keeps_the_past(before, after, at) and cuts_off_rightly(before, after, lines[at], at)
   require workers_run_one_test_at_a_time(before, lines, at)
   claim workers_run_one_test_at_a_time(after, lines, at + 1)
+}
+
+spec fn owns_a_recent_crash(
+  id: AttemptId,
+  owners: [List<AttemptId>],
+  lines: [Line],
+  at: Int,
+) -> Bool {
+  at <= owners.size
+    and any crash in 0..at { is_recent_crash(crash, lines, at) and owners[crash].has(id) }
+}
+
+// Each of the first `count` lines has gained the owners of any trace that it could be part of.
+spec fn has_traces(
+  before: [List<AttemptId>],
+  after: [List<AttemptId>],
+  lines: [Line],
+  count: Int,
+) -> Bool {
+  count <= lines.size
+    and before.size == lines.size
+    and after.size == lines.size
+    and every at in 0..count {
+      if lines[at].event is :message and lines[at].worker is none and before[at].size > 0 {
+        is_ascending(after[at]) and every id: AttemptId {
+          after[at].has(id) == (before[at].has(id) or owns_a_recent_crash(id, before, lines, at))
+        }
+      } else {
+        after[at] == before[at]
+      }
+    }
+}
+
+proof fn traces_complete_the_owners(
+  before: [List<AttemptId>],
+  after: [List<AttemptId>],
+  attempts: [Attempt],
+  lines: [Line],
+) {
+  require has_traces(before, after, lines, lines.size)
+  require every_writer_is_named(before, attempts, lines, lines.size)
+  require waiting_parents_are_left_out(before, attempts, lines, lines.size)
+  claim has_exactly_its_writers(after, attempts, lines)
+  claim only_parents_are_left_out(after, attempts, lines)
+  claim no_trace_is_given_away(after, lines)
+
+  prove every at, ids in before {
+    if lines[at].event is :message | :crash {
+      (every id in 0..attempts.size { ids.has(id) == could_write(id, attempts, lines, at) })
+        and (ids.size > 0) == any id in 0..attempts.size { could_write(id, attempts, lines, at) }
+    }
+  }
 }
