@@ -11,7 +11,9 @@ None.
 4. A successful retry never erases the earlier failure.
 5. Every test that a crash left unfinished is named.
 6. On a sequential run, the transcripts and outcomes are the old reader's, unless a line begins with
-   a byte order mark, which only this reader passes over.
+   a byte order mark, which only this reader passes over. There's one other exception: a subtest
+   starts while an outer test is open, but its own parent's start was lost. The old reader wrongly has
+   the outer test interrupted there.
 7. A report with a line that may hide a marker, or that lacks a start, never exits with 0 or 3, except
    under `--compare`, and every such line is named.
 8. Once a worker has moved on, the attempts known to be on it own no later line, and a test that it

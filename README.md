@@ -234,7 +234,8 @@ Only tested:
 - `--compare`, and all of the Go code. The breaking of long lines is checked on generated messages,
   and with four processes that share a pipe.
 - The match with the old reader, on sequential runs that are simulated and reported by the Go writer,
-  and on one worker's tagged runs in which top-level tests go silent.
+  on those that lose starts, apart from the exception in NOTES.md's rule 6, and on one worker's tagged
+  runs in which top-level tests go silent.
 - That the rules fit what a runner does. Simulated parallel runs, with tags dropped at random, check
   the owners, outcomes and verdicts against what really happened. When a finishing marker is lost,
   they check the owners again from that worker's next marker on. A run that went wrong isn't green

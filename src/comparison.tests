@@ -25,6 +25,20 @@ test "the old reader gives a parallel test's lines to another" {
     """
 }
 
+test "the old reader interrupts an outer test when a subtest's parent lost its start" {
+  input = """
+    === RUN   A
+    dots    === RUN   A/x
+            === RUN   A/x/y
+            --- PASS: A/x/y (0.01s)
+        --- PASS: A/x (0.01s)
+    --- PASS: A (0.01s)
+    """
+  first = compare(input)[0]
+  expect first.first_line == 0
+  expect first.old_reading?.outcome == :interrupted and first.new_reading?.outcome == :passed
+}
+
 test "a line that only the new reader attributes is a difference" {
   expect compare("=== RUN   A\n=== RUN   B\n=== RUN   C\n--- PASS: C (0.0s)\nlate\n").size == 2
 }

@@ -141,6 +141,36 @@ test "on a sequential run, the old reader and the new one agree" (seed: u64) {
   expect comparison.differences(OldReader.read(text), tracker.track(report.parse(text))).is_empty()
 }
 
+// In a sequential run, the tests above the one that began at line `at`, outermost first.
+fn Run.ancestors(self, at: Size) -> List<Size> {
+  @attempts.keys().filter(other => other < at and (@attempts[other].last_line else at) >= at)
+}
+
+test "lost starts only part the readers where a subtest lacks its parent within a test" (
+  seed: u64,
+) {
+  run = simulate_run(seed, 1, each(Tags.kept, Tags.all_lost))
+  var rng = random.new(~seed)
+  lost = run.attempts.keys().filter(_ => rng.below(3) == 0)
+  text = run.report(lost)
+  history = tracker.track(report.parse(text))
+  is_excepted = run.attempts.keys().any(at => {
+    above = run.ancestors(at)
+    not lost.has(at)
+      and above.last() is some(parent)
+      and lost.has(parent)
+      and above.any(outer => not lost.has(outer))
+  })
+
+  expect is_excepted or comparison.differences(OldReader.read(text), history).is_empty()
+
+  // Either way, the new reader has the real outcomes.
+  for attempt in history.attempts {
+    if attempt.start is :missing { continue }
+    expect attempt.outcome() == run.attempts[attempt.first_line].outcome
+  }
+}
+
 test "if the markers name their workers, the reader finds exactly what happened" (seed: u64) {
   run = simulate_run(seed, each(1, 3), :kept)
   history = tracker.track(report.parse(run.report()))
