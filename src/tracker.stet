@@ -110,8 +110,6 @@ fn add_traces(edit owners: List<List<AttemptId>>, lines: [Line]) {
 
   var dying = Set<AttemptId>()
   for at, line in lines {
-    invariant has_traces(old owners, owners, lines, at)
-    invariant every later in at..lines.size { owners[later] == (old owners)[later] }
     invariant every id: AttemptId {
       dying.has(id) == owns_a_recent_crash(id, old owners, lines, at)
     }

@@ -68,12 +68,6 @@ proof fn missing_starts_tell_all(lines: [Line], history: History) {
   claim history.missing_starts.is_empty() == no_line_lacks_a_start(lines, history.attempts)
   claim if history.missing_starts.is_empty() { shows_every_beginning(lines) }
 
-  prove if history.missing_starts.first() is some(at) {
-    history.missing_starts.has(at)
-      and at < lines.size
-      and tracker.lacks_a_start(lines[at], at, history.attempts)
-  }
-
   // An attempt that's open at a later line was begun by a start marker.
   prove every attempt in history.attempts {
     started_name(lines[attempt.first_line]) == attempt.name

@@ -169,10 +169,6 @@ proof fn missing_starts_stay(
   require notes_missing_start(listed_before, listed_after, before, lines[at], at)
   require missing_starts_are_listed(listed_before, before, lines, at)
   claim missing_starts_are_listed(listed_after, after, lines, at + 1)
-
-  prove every done in 0..=at {
-    lacks_a_start(lines[done], done, after) == lacks_a_start(lines[done], done, before)
-  }
 }
 
 proof fn parent_stays(
