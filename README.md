@@ -240,8 +240,8 @@ Only tested:
   the owners, outcomes and verdicts against what really happened. When a finishing marker is lost,
   they check the owners again from that worker's next marker on. A run that went wrong isn't green
   when every marker that shows it is hidden behind a color code or unindented output. A dead worker's
-  trace is in both excerpts, within the limits above. A run that's cut at any line while a test is
-  running gives 4 if it lost its top, and 1 if it lost its end.
+  trace is in both excerpts, within the limits above. A tagged run that would exit with 0 or 3, and
+  is cut at any line while a test is running, gives 4 if it lost its top and 1 if it lost its end.
 
 The report is held in memory. A million lines from 16 workers take under a second and about 400 MB,
 or 700 MB as JSON. With `--failures` they take half as long if few tests fail, and about a second if
