@@ -1081,3 +1081,231 @@ test "a trace stays outside any test if none is open" with scenarios {
     expect run_command("--failures", input: input) == CommandResult { exit_code: 1, stdout }
   })
 }
+
+test "a file keeps its CR LF endings, and its last line gets a newline" with scenarios {
+  input = """
+    [w1] === RUN   Cart\r
+    [w1]     want 5, got 6\r
+    [w1] --- FAIL: Cart (0.02s)\r
+    [w2] === RETRY Cart\r
+    [w2] --- PASS: Cart (0.01s)
+    """
+  stdout = """
+    1 test: 1 passed on retry
+      passed on retry  Cart (failed, then passed)
+
+    == Cart (started on w1 at line 1): failed
+    1 | [w1] === RUN   Cart\r
+    2 | [w1]     want 5, got 6\r
+    3 | [w1] --- FAIL: Cart (0.02s)\r
+
+    == Cart (retried on w2 at line 4): passed
+    4 | [w2] === RETRY Cart\r
+    5 | [w2] --- PASS: Cart (0.01s)
+
+    """
+  with_tool(() => {
+    scenarios.write_file("run.txt", input)
+    expect run_command("run.txt") == CommandResult { exit_code: 3, stdout }
+  })
+}
+
+test "--compare lists each attempt that the readers differ on" with scenarios {
+  input = """
+    [w1] === RUN   A
+    [w2] === RUN   B
+    shared
+    [w1] --- PASS: A (0.01s)
+    [w2] --- FAIL: B (0.01s)
+
+    """
+  stdout = """
+    The readers disagree about 3 attempts.
+
+    From line 1
+      old: A; interrupted; line 1
+      new: A; passed; lines 1, 4; perhaps line 3
+
+    From line 2
+      old: B; failed; lines 2-3, 5
+      new: B; failed; lines 2, 5; perhaps line 3
+
+    From line 4
+      old: A; passed; line 4
+      new: no attempt
+
+    """
+  with_tool(() => {
+    expect run_command("--compare", input: input) == CommandResult { exit_code: 1, stdout }
+  })
+}
+
+test "--failures shows a subtest that its parent's retry didn't run again" with scenarios {
+  input = """
+    === RUN   A
+        === RUN   A/flaky
+        --- FAIL: A/flaky (0.01s)
+        === RUN   A/dropped
+        --- FAIL: A/dropped (0.01s)
+    --- FAIL: A (0.02s)
+    === RETRY A
+        === RUN   A/flaky
+        --- PASS: A/flaky (0.01s)
+    --- PASS: A (0.01s)
+
+    """
+  stdout = """
+    3 tests: 2 passed on retry, 1 failed
+      passed on retry  A (failed, then passed)
+      passed on retry  A/flaky (failed, then passed)
+      failed           A/dropped
+
+    == A (started at line 1): failed
+     1 | === RUN   A
+     6 | --- FAIL: A (0.02s)
+
+    == A/flaky (started at line 2): failed
+     2 |     === RUN   A/flaky
+     3 |     --- FAIL: A/flaky (0.01s)
+
+    == A/dropped (started at line 4): failed
+     4 |     === RUN   A/dropped
+     5 |     --- FAIL: A/dropped (0.01s)
+
+    Lines shown: 6 of 10
+
+    """
+  with_tool(() => {
+    expect run_command("--failures", input: input) == CommandResult { exit_code: 1, stdout }
+  })
+}
+
+test "--json gives a crash's suspects, and a subtest within a retry" with scenarios {
+  input = """
+    [w1] === RUN   A
+    === RUN   B
+    [w1] !!! CRASH: killed
+    [w1] === RETRY A
+        === RUN   A/x
+    [w1] --- PASS: A (0.01s)
+
+    """
+  stdout = [
+    `{"tests":[{"name":"A","verdict":"passed_on_retry","attempts":[0,2]},{"name":"B",`,
+    `"verdict":"interrupted","attempts":[1]},{"name":"A/x","verdict":"interrupted",`,
+    `"attempts":[3]}],"attempts":[{"name":"A","worker":"w1","start":"run",`,
+    `"outcome":"interrupted","interrupted_by":"crash","ended_at":3,"lines":[1],`,
+    `"uncertain_lines":[3]},{"name":"B","start":"run","outcome":"interrupted",`,
+    `"interrupted_by":"end_of_report","lines":[2],"uncertain_lines":[3]},{"name":"A",`,
+    `"worker":"w1","start":"retry","outcome":"passed","ended_at":6,"lines":[4,6],`,
+    `"uncertain_lines":[]},{"name":"A/x","worker":"w1","start":"within_retry",`,
+    `"outcome":"interrupted","interrupted_by":"parent_ended","ended_at":6,"lines":[5],`,
+    `"uncertain_lines":[]}],"crashes":[{"line":3,"worker":"w1","victims":[0],"suspects":[1]}],`,
+    `"hidden_markers":[],"missing_starts":[],"lines":[{"number":1,"owners":[0],`,
+    `"text":"[w1] === RUN   A\n"},{"number":2,"owners":[1],"text":"=== RUN   B\n"},{"number":3,`,
+    `"owners":[0,1],"text":"[w1] !!! CRASH: killed\n"},{"number":4,"owners":[2],`,
+    `"text":"[w1] === RETRY A\n"},{"number":5,"owners":[3],"text":"    === RUN   A/x\n"},`,
+    `{"number":6,"owners":[2],"text":"[w1] --- PASS: A (0.01s)\n"}]}`,
+    "\n",
+  ].join("")
+  with_tool(() => {
+    expect run_command("--json", input: input) == CommandResult { exit_code: 1, stdout }
+  })
+}
+
+test "a crashed worker's result doesn't pass a test that began before the crash" with scenarios {
+  input = """
+    === RUN   A
+    [w1] !!! CRASH: killed
+    [w1] --- PASS: A (0.01s)
+
+    """
+  stdout = """
+    1 test: 1 interrupted
+      interrupted      A (interrupted, then passed)
+
+    Worker w1 crashed at line 2
+      unfinished, worker unknown: A (started at line 1)
+
+    == A (started at line 1): interrupted, with no finishing marker of its own
+    1 | === RUN   A
+    2 | [w1] !!! CRASH: killed
+    It may also have written line 3.
+
+    == Uncertain: A (started at line 1) or A (unmatched marker on w1 at line 3)
+    3 | [w1] --- PASS: A (0.01s)
+
+    """
+  with_tool(() => {
+    expect run_command("", input: input) == CommandResult { exit_code: 1, stdout }
+  })
+}
+
+test "--test names the other owners in the order that they began" with scenarios {
+  input = """
+    [w1] === RUN   A
+    [w1]     === RUN   A/x
+    [w1]     === RUN   A/y
+    [w1]         from y
+    [w1]     --- PASS: A/y (0.01s)
+    [w1]     from A
+    [w1] --- PASS: A (0.02s)
+
+    """
+  stdout = """
+    3 tests: 2 passed, 1 interrupted
+      interrupted      A/x
+
+    == A/x (started on w1 at line 2): interrupted when its parent ended at line 7
+    2 | [w1]     === RUN   A/x
+    4 ? [w1]         from y
+    6 ? [w1]     from A
+    Line 6 may be from A (started on w1 at line 1).
+    Line 4 may be from A/y (started on w1 at line 3).
+
+    Lines shown: 3 of 7
+
+    """
+  with_tool(() => {
+    expect run_command("--test A/x", input: input) == CommandResult { exit_code: 1, stdout }
+  })
+}
+
+test "a subtest that's retried without its parent lacks a start" with scenarios {
+  input = """
+    === RUN   A
+        === RUN   A/x
+        --- FAIL: A/x (0.01s)
+    --- PASS: A (0.01s)
+        === RETRY A/x
+        --- PASS: A/x (0.01s)
+
+    """
+  stdout = """
+    2 tests: 1 passed, 1 passed on retry
+      passed on retry  A/x (failed, then passed)
+
+    A start may be missing before line 5.
+
+    == A/x (started at line 2): failed
+    2 |     === RUN   A/x
+    3 |     --- FAIL: A/x (0.01s)
+
+    == Other lines
+    5 |     === RETRY A/x
+    Line 5 may be from A/x (retried at line 5).
+
+    Lines shown: 3 of 6
+
+    """
+  with_tool(() => {
+    expect run_command("--failures", input: input) == CommandResult { exit_code: 4, stdout }
+  })
+}
+
+test "a missing file is named in the error" with scenarios {
+  stderr = "untangle: \"absent.txt\": no such file or folder\n"
+  with_tool(() => {
+    expect run_command("absent.txt") == CommandResult { exit_code: 2, stderr }
+  })
+}
