@@ -15,7 +15,7 @@ pub data Test { name: Name, attempts: List<AttemptId>, verdict: Verdict }
 
 spec fn has_passed(attempt: Attempt) -> Bool { attempt.ending is :finished(:passed, _) }
 
-spec fn went_wrong(attempt: Attempt) -> Bool {
+pub spec fn went_wrong(attempt: Attempt) -> Bool {
   attempt.ending is not :finished(:passed | :skipped, _)
 }
 
@@ -142,78 +142,4 @@ pub fn Test.is_known_failure(self, known: Set<Name>) -> Bool {
   claim result == (@verdict is :failed and is_covered(@name, known))
 
   @verdict is :failed and not naming.covering(@name, known).is_empty()
-}
-
-pub spec fn makes_the_run_red(judged: Test, known: Set<Name>) -> Bool {
-  judged.verdict is :interrupted
-    or (judged.verdict is :failed and not is_covered(judged.name, known))
-}
-
-pub spec fn only_known_trouble_is_left(attempts: [Attempt], known: Set<Name>) -> Bool {
-  opaque
-  every attempt in attempts {
-    if went_wrong(attempt) and not is_covered(attempt.name, known) {
-      any retry in attempts { retry.name == attempt.name and makes_up_for(retry, attempt) }
-    }
-  }
-}
-
-pub proof fn no_other_trouble_is_left(tests: [Test], attempts: [Attempt], known: Set<Name>) {
-  require are_judged(tests, attempts)
-  claim if every each in tests { not makes_the_run_red(each, known) } {
-    only_known_trouble_is_left(attempts, known)
-  }
-}
-
-pub table Status  | exit_code: u8 {
-  passed          | 0
-  not_passed      | 1
-  passed_on_retry | 3
-  known_failures  | 3
-  in_doubt        | 4
-}
-
-// A run with no tests hasn't passed. Nor has one that was cut short, by a crash or with an attempt
-// still open, which may have kept some from starting. A hidden marker or a missing start could
-// stand for a failure or a crash, so it leaves a run in doubt at best.
-pub fn status(
-  tests: [Test],
-  was_cut_short: Bool,
-  is_in_doubt: Bool,
-  known: Set<Name> = Set(),
-) -> Status {
-  // Only a run in which nothing went wrong exits with 0.
-  claim (result.exit_code == 0)
-    == (not was_cut_short
-      and not is_in_doubt
-      and tests.size > 0
-      and every each in tests { each.verdict is :passed | :skipped })
-
-  // It exits with 3 if the only trouble was known failures, or was put right by retries.
-  claim (result.exit_code == 3)
-    == (not was_cut_short
-      and not is_in_doubt
-      and (any each in tests { each.verdict is :passed_on_retry | :failed })
-      and every each in tests { not makes_the_run_red(each, known) })
-
-  // It exits with 4 if only that doubt keeps it from those two, and otherwise with 1.
-  claim (result.exit_code == 4)
-    == (not was_cut_short
-      and is_in_doubt
-      and tests.size > 0
-      and every each in tests { not makes_the_run_red(each, known) })
-
-  has_new_trouble =
-    tests.any(each => each.verdict is :failed | :interrupted and not each.is_known_failure(known))
-  if was_cut_short or tests.is_empty() or has_new_trouble {
-    :not_passed
-  } else if is_in_doubt {
-    :in_doubt
-  } else if tests.any(each => each.verdict is :failed) {
-    :known_failures
-  } else if tests.any(each => each.verdict is :passed_on_retry) {
-    :passed_on_retry
-  } else {
-    :passed
-  }
 }

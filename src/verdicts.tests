@@ -1,4 +1,3 @@
-import ./analysis
 import ./report
 import ./tracker
 
@@ -61,50 +60,4 @@ test "a retry reaches the subtests of its subtests" {
   nested = "=== RUN   A/x\n=== RUN   A/x/y\n"
   expect tests_of([run, nested, retry, nested, "--- PASS: A/x/y (0.0s)\n"])[2].verdict
     == :passed_on_retry
-}
-
-test "a run's status" {
-  expect status(tests_of([run, passes]), false, false) == :passed
-  expect status(tests_of([run, skips]), false, false) == :passed
-  expect status(tests_of([run, failure, retry, passes]), false, false) == :passed_on_retry
-  expect status(tests_of([run, failure]), false, false) == :not_passed
-  expect status(tests_of([run]), false, false) == :not_passed
-  expect status(tests_of([run, passes]), true, false) == :not_passed
-  expect status([], false, false) == :not_passed
-}
-
-test "a hidden marker puts a passing run in doubt, and doesn't help a failing one" {
-  expect status(tests_of([run, passes]), false, true) == :in_doubt
-  expect status(tests_of([run, failure, retry, passes]), false, true) == :in_doubt
-  expect status(tests_of([run, failure]), false, true) == :not_passed
-  expect status(tests_of([run, passes]), true, true) == :not_passed
-  expect status([], false, true) == :not_passed
-}
-
-fn code_if_a_is_known(lines: [Str]) -> u8 {
-  analysis.analyze(lines.join(""), Set.of([copy "A".bytes])).status.exit_code
-}
-
-test code_if_a_is_known {
-  [run, failure]                           => 3
-  [run, failure, retry, failure]           => 3
-  [run, failure, run, passes]              => 3
-  [run, retry, failure]                    => 3
-  ["[w1] ", run, "[w2] ", run, "[w2] ", failure] => 1
-  [failure]                                => 4
-  ["--- FAIL: A/x/y (0.0s)\n"]             => 4
-  [run, "=== RUN   A/x\n--- FAIL: A/x (0.0s)\n", passes] => 3
-  [run, failure, retry, passes]            => 3
-  [failure, "=== RETRY B\n--- PASS: B (0.0s)\n"] => 4
-  [run, failure, "=== RETRY B\n--- PASS: B (0.0s)\n"] => 3
-  [run, passes]                            => 0
-  [run, skips]                             => 0
-  [run]                                    => 1
-  [run, failure, retry]                    => 1
-  [run, "=== RUN   A/x\n", failure]        => 1
-  [run, failure, "=== RUN   B\n"]          => 1
-  [run, failure, "--- FAIL: AB (0.0s)\n"]  => 1
-  [run, failure, "[w1] !!! CRASH: idle\n"] => 1
-  ["hello\n"]                              => 1
-  [run, failure, "x--- FAIL: B (0.0s)\n"]  => 4
 }

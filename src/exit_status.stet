@@ -1,0 +1,33 @@
+// Decides a report's exit code.
+part exit_status_rules, proofs/exit_status
+
+import ./analysis { analyze, finishes }
+import ./history { Attempt, History }
+import ./report { Line, Name }
+import ./tracker
+import ./verdicts { Test }
+
+pub table Status | exit_code: u8 {
+  passed         | 0
+  not_passed     | 1
+  excused        | 3  // All that went wrong is a known failure, or was put right by a retry.
+  in_doubt       | 4
+}
+
+pub fn decide(lines: [Line], history: History, tests: [Test], known: Set<Name>) -> Status {
+  has_new_trouble =
+    tests.any(each => each.verdict is :failed | :interrupted and not each.is_known_failure(known))
+  if tests.is_empty() or was_cut_short(history) or has_new_trouble { return :not_passed }
+
+  // A hidden marker or a missing start could stand for a failure or a crash.
+  if lines.any(line => line.may_hide_marker) or not history.missing_starts.is_empty() {
+    return :in_doubt
+  }
+
+  if tests.any(each => each.verdict is :failed | :passed_on_retry) { :excused } else { :passed }
+}
+
+// A run that crashed, or that ends with an attempt open, may have kept some tests from starting.
+fn was_cut_short(history: History) -> Bool {
+  not history.crashes.is_empty() or history.attempts.any(attempt => attempt.ending is :open)
+}
