@@ -34,12 +34,15 @@ pub fn track(lines: [Line]) -> History {
   claim no_marker_is_shared(result.attempts)
   claim no_result_is_lost(result.attempts, lines, lines.size)
   claim every_result_is_owned(result.owners, result.attempts, lines, lines.size)
-  claim has_exactly_its_writers(result.owners, result.attempts, lines)
-  claim only_parents_are_left_out(result.owners, result.attempts, lines)
-  claim no_trace_is_given_away(result.owners, lines)
   claim every_crash_is_reported(result.crashes, result.attempts, lines, lines.size)
   claim only_the_unfinished_are_listed(result.crashes, result.attempts, lines)
   claim missing_starts_are_listed(result.missing_starts, result.attempts, lines, lines.size)
+
+  // The first of these says who owns a message. The other two don't use `could_write`, so a slip in
+  // it that dropped a real writer would still be caught.
+  claim has_exactly_its_writers(result.owners, result.attempts, lines)
+  claim only_parents_are_left_out(result.owners, result.attempts, lines)
+  claim no_trace_is_given_away(result.owners, lines)
 
   // No owner is named twice, so a line with two is really uncertain.
   claim every ids in result.owners { is_ascending(ids) }
@@ -58,9 +61,8 @@ pub fn track(lines: [Line]) -> History {
     invariant no_result_is_lost(tracker.attempts, lines, at)
     invariant every ids in owners { is_ascending(ids) }
     invariant every_result_is_owned(owners, tracker.attempts, lines, at)
-    invariant every_writer_is_named(owners, tracker.attempts, lines, at)
+    invariant owners_are_the_writers(owners, tracker.attempts, lines, at)
     invariant doubts_are_right(tracker.attempts, lines, at)
-    invariant waiting_parents_are_left_out(owners, tracker.attempts, lines, at)
     invariant every_crash_is_reported(tracker.crashes, tracker.attempts, lines, at)
     invariant missing_starts_are_listed(tracker.missing_starts, tracker.attempts, lines, at)
     invariant every worker: Worker? {
@@ -71,6 +73,7 @@ pub fn track(lines: [Line]) -> History {
     invariant every crash in tracker.crashes { names_only_the_open(crash, tracker.attempts) }
 
     spec before = tracker.attempts
+    spec earlier = owners
     spec listed = tracker.missing_starts
     proof open_attempts_had_no_crash(before, tracker.crashes, lines, at)
     owners.push(tracker.follow(line, at))
@@ -81,11 +84,8 @@ pub fn track(lines: [Line]) -> History {
     proof workers_keep_to_one_test(before, tracker.attempts, lines, at)
     proof doubts_stay_right(before, tracker.attempts, lines, at)
     proof missing_starts_stay(listed, tracker.missing_starts, before, tracker.attempts, lines, at)
-    prove if line.event is :message | :crash {
-      leaves_out_the_waiting(owners[at], before, lines, at)
-    }
-
-    proof owners_stay_right(owners, before, tracker.attempts, lines, at)
+    proof results_stay_owned(earlier, before, tracker.attempts, lines, at)
+    proof writers_stay_right(earlier, owners[at], before, tracker.attempts, lines, at)
   }
 
   Tracker { attempts, crashes, missing_starts, .. } = take tracker
@@ -172,8 +172,9 @@ fn Tracker.follow(edit self, line: Line, at: Size) -> List<AttemptId> {
   }
 
   claim if line.event is :message | :crash {
-    names_all_writers(result, old @attempts, line.worker, at)
-      and are_open_writers(result, old @attempts, line.worker)
+    every id: AttemptId {
+      result.has(id) == could_write_now(id, old @attempts, line.worker)
+    }
   }
 
   claim if line.event is :crash {
@@ -206,7 +207,8 @@ fn could_be_same(a: Worker?, b: Worker?) -> Bool { a is none or b is none or a =
 
 // Indentation is no evidence here, since a test can print any number of spaces.
 fn Tracker.possible_writers(self, worker: Worker?) -> List<AttemptId> {
-  claim are_open_writers(result, @attempts, worker) and is_ascending(result)
+  claim every id: AttemptId { result.has(id) == could_write_now(id, @attempts, worker) }
+  claim is_ascending(result)
 
   waiting = Set.of(@open.filter_map(id => waiting_parent(@attempts[id])))
   @open.filter(id => could_be_same(@attempts[id].worker, worker) and not waiting.has(id))
@@ -388,7 +390,8 @@ fn Tracker.crash(edit self, worker: Worker?, at: Size) -> List<AttemptId> {
   claim keeps_the_past(old @attempts, @attempts, at) and finishes_nothing(old @attempts, @attempts)
   claim @attempts.size == old @attempts.size
   claim every id, attempt in @attempts { attempt.may_be_over == (old @attempts)[id].may_be_over }
-  claim are_open_writers(result, old @attempts, worker) and is_ascending(result)
+  claim every id: AttemptId { result.has(id) == could_write_now(id, old @attempts, worker) }
+  claim is_ascending(result)
   claim adds_crash(old self, self, worker, at)
   claim every other: Worker? {
     @last_crashes.get(other) == if other == worker { at } else { (old @last_crashes).get(other) }

@@ -144,6 +144,7 @@ pub spec fn has_exactly_its_writers(
   }
 }
 
+// An open attempt is left out only while one that's named as its subtest is open too.
 spec fn only_parents_are_left_out(
   owners: [List<AttemptId>],
   attempts: [Attempt],
@@ -152,7 +153,13 @@ spec fn only_parents_are_left_out(
   opaque
   owners.size == lines.size and every at, ids in owners {
     if lines[at].event is :message | :crash {
-      leaves_out_only_parents(ids, attempts, lines[at].worker, at)
+      every id, attempt in attempts {
+        if was_open_on(attempt, lines[at].worker, at) and not ids.has(id) {
+          any child in attempts {
+            was_open_on(child, none, at) and is_subtest_of(child, attempt)
+          }
+        }
+      }
     }
   }
 }
@@ -406,22 +413,6 @@ spec fn could_finish(line: Line, attempt: Attempt) -> Bool {
   line.event is :finish(name, _)
     and attempt.name == name
     and not are_different(attempt.worker, line.worker)
-}
-
-// An open attempt is left out only while it has an open subtest.
-spec fn leaves_out_only_parents(
-  owners: [AttemptId],
-  attempts: [Attempt],
-  worker: Worker?,
-  at: Int,
-) -> Bool {
-  every id in 0..attempts.size {
-    if was_open_on(attempts[id], worker, at) and not owners.has(id) {
-      any child in 0..attempts.size {
-        was_open_on(attempts[child], none, at) and is_subtest_of(attempts[child], attempts[id])
-      }
-    }
-  }
 }
 
 // The attempt was open on the line's worker, and none of its subtests was surely still running.

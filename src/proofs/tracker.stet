@@ -43,8 +43,8 @@ spec fn is_before(attempt: Attempt, at: Int) -> Bool {
   }
 }
 
-// The next two are about the owners before any traces are added.
-spec fn every_writer_is_named(
+// Until traces are added, a message or a crash line belongs to just those that `could_write` it.
+spec fn owners_are_the_writers(
   owners: [List<AttemptId>],
   attempts: [Attempt],
   lines: [Line],
@@ -52,70 +52,19 @@ spec fn every_writer_is_named(
 ) -> Bool {
   owners.size == count and count <= lines.size and every at in 0..count {
     if lines[at].event is :message | :crash {
-      names_all_writers(owners[at], attempts, lines[at].worker, at)
+      every id: AttemptId { owners[at].has(id) == could_write(id, attempts, lines, at) }
     }
   }
 }
 
-spec fn waiting_parents_are_left_out(
-  owners: [List<AttemptId>],
-  attempts: [Attempt],
-  lines: [Line],
-  count: Int,
-) -> Bool {
-  owners.size == count and count <= lines.size and every at in 0..count {
-    if lines[at].event is :message | :crash {
-      leaves_out_the_waiting(owners[at], attempts, lines, at)
-    }
-  }
-}
-
-spec fn names_all_writers(
-  owners: [AttemptId],
-  attempts: [Attempt],
-  worker: Worker?,
-  at: Int,
-) -> Bool {
-  (every id in owners { id < attempts.size and was_open_on(attempts[id], worker, at) })
-    and leaves_out_only_parents(owners, attempts, worker, at)
-}
-
-spec fn leaves_out_the_waiting(
-  owners: [AttemptId],
-  attempts: [Attempt],
-  lines: [Line],
-  at: Int,
-) -> Bool {
-  opaque
-  0 <= at < lines.size and every id, attempt in attempts {
-    if was_open_on(attempt, lines[at].worker, at) {
-      owners.has(id) == not is_waiting(id, attempts, lines, at)
-    }
-  }
-}
-
-// This is `names_all_writers` for the line that's being read.
-spec fn are_open_writers(owners: [AttemptId], attempts: [Attempt], worker: Worker?) -> Bool {
-  (every id in owners {
-    id < attempts.size
-      and attempts[id].ending is :open
-      and not are_different(attempts[id].worker, worker)
-  })
-    and every id in 0..attempts.size {
-      if attempts[id].ending is :open
-          and not are_different(attempts[id].worker, worker)
-          and not owners.has(id) {
-        any child in 0..attempts.size {
-          attempts[child].ending is :open and is_subtest_of(attempts[child], attempts[id])
-        }
-      }
-    }
-    and every id, attempt in attempts {
-      if attempt.ending is :open and not are_different(attempt.worker, worker) {
-        owners.has(id) == not any child in attempts {
-          child.parent == id and child.ending is :open and not child.may_be_over
-        }
-      }
+// This is `could_write` for the line that's being read, as the tracker can tell it from its own
+// state. `writers_stay_right` shows that the two agree.
+spec fn could_write_now(id: AttemptId, attempts: [Attempt], worker: Worker?) -> Bool {
+  id < attempts.size
+    and attempts[id].ending is :open
+    and not are_different(attempts[id].worker, worker)
+    and not any child in attempts {
+      child.parent == id and child.ending is :open and not child.may_be_over
     }
 }
 
@@ -189,50 +138,48 @@ proof fn beginnings_stay(before: [Attempt], after: [Attempt], lines: [Line], at:
   claim every id in 0..before.size { is_begun_by(after[id], lines[before[id].first_line], after) }
 }
 
-// What was true of the owners before line `at` was read is still true after it.
-proof fn owners_stay_right(
+proof fn results_stay_owned(
   owners: [List<AttemptId>],
   before: [Attempt],
   after: [Attempt],
   lines: [Line],
   at: Int,
 ) {
-  require keeps_the_past(before, after, at) and 0 <= at < lines.size and owners.size == at + 1
-  require every done in 0..at {
-    if lines[done].event is :finish(_, _) {
-      names_all_finishers(
-        owners[done],
-        before,
-        lines[done],
-        done,
-        last_crash(lines[done].worker, lines, done),
-      )
+  require keeps_the_past(before, after, at) and every_result_is_owned(owners, before, lines, at)
+  claim every_result_is_owned(owners, after, lines, at)
+}
+
+// Line `at` has the right writers, and reading it doesn't change who could have written the others.
+proof fn writers_stay_right(
+  owners: [List<AttemptId>],
+  ids: List<AttemptId>,
+  before: [Attempt],
+  after: [Attempt],
+  lines: [Line],
+  at: Int,
+) {
+  require 0 <= at < lines.size and every attempt in before { is_before(attempt, at) }
+  require keeps_the_past(before, after, at) and doubts_are_right(before, lines, at)
+  require owners_are_the_writers(owners, before, lines, at)
+  require if lines[at].event is :message | :crash {
+    every id: AttemptId { ids.has(id) == could_write_now(id, before, lines[at].worker) }
+  }
+
+  claim owners_are_the_writers(owners + [ids], after, lines, at + 1)
+
+  prove every id: AttemptId {
+    could_write(id, before, lines, at) == could_write_now(id, before, lines[at].worker)
+  }
+
+  prove every done in 0..=at {
+    every id: AttemptId {
+      is_waiting(id, after, lines, done) == is_waiting(id, before, lines, done)
     }
   }
 
-  require every_writer_is_named(owners, before, lines, at + 1)
-  require waiting_parents_are_left_out(owners, before, lines, at + 1)
-  claim every done in 0..at {
-    if lines[done].event is :finish(_, _) {
-      names_all_finishers(
-        owners[done],
-        after,
-        lines[done],
-        done,
-        last_crash(lines[done].worker, lines, done),
-      )
-    }
-  }
-
-  claim every done in 0..=at {
-    if lines[done].event is :message | :crash {
-      leaves_out_the_waiting(owners[done], after, lines, done)
-    }
-  }
-
-  claim every done in 0..=at {
-    if lines[done].event is :message | :crash {
-      names_all_writers(owners[done], after, lines[done].worker, done)
+  prove every done in 0..=at {
+    every id: AttemptId {
+      could_write(id, after, lines, done) == could_write(id, before, lines, done)
     }
   }
 }
@@ -409,8 +356,11 @@ proof fn traces_complete_the_owners(
   lines: [Line],
 ) {
   require has_traces(before, after, lines, lines.size)
-  require every_writer_is_named(before, attempts, lines, lines.size)
-  require waiting_parents_are_left_out(before, attempts, lines, lines.size)
+  require owners_are_the_writers(before, attempts, lines, lines.size)
+  require every child in attempts {
+    if child.parent is some(id) { id < attempts.size and is_subtest_of(child, attempts[id]) }
+  }
+
   claim has_exactly_its_writers(after, attempts, lines)
   claim only_parents_are_left_out(after, attempts, lines)
   claim no_trace_is_given_away(after, lines)
