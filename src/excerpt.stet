@@ -1,22 +1,16 @@
 // Picks the attempts and the lines that an excerpt shows.
-part excerpt_rules, proofs/excerpt
+part excerpt_rules
 
 import ./analysis
 import ./history { Attempt, AttemptId, History }
 import ./naming { is_named_by }
 import ./report { Line, Name }
+import ./section { Section, each_line_comes_once, in_order }
 import ./tracker
 import ./transcripts
 
 // What the reader asked to see.
 pub data Choice { failures: Bool, names: Set<Name> }
-
-// The lines that are shown under one heading.
-pub data Section {
-  attempt: AttemptId?,  // None for "Other lines".
-  lines: List<Size>,
-  shown_above: List<Size> = [],  // The attempt's other lines, which are in earlier sections.
-}
 
 // An attempt that could have written these lines of a section that isn't its own.
 pub data OtherOwner { attempt: AttemptId, lines: List<Size> }
@@ -42,13 +36,13 @@ pub fn Choice.unknown_name(self, attempts: [Attempt]) -> Name? {
   @names.keys().first_where(name => not known.has(name))
 }
 
-// Returns a section for each chosen attempt, in the order that they began, and then any other
-// lines.
+// Returns a section for each chosen attempt, in the order that they began, and then one with no
+// owner for any other lines.
 pub fn sections(choice: Choice, lines: [Line], history: History) -> List<Section> {
   proved require has_owners_for(history, lines)
   claim every section in result { has_its_lines(section, choice, lines, history) }
   claim every id, attempt in history.attempts {
-    is_chosen(attempt, choice) == any section in result { section.attempt == id }
+    is_chosen(attempt, choice) == any section in result { section.owners == [id] }
   }
 
   claim is_permutation(in_order(result), shown_lines(choice, lines, history))
@@ -67,22 +61,22 @@ pub fn sections(choice: Choice, lines: [Line], history: History) -> List<Section
 
   ids = List.filled_by(chosen.size, id => AttemptId(id))
   var all = ids.filter(id => chosen[id]).map(id => Section {
-    attempt: id,
+    owners: [id],
     lines: possible_lines[id].filter(at => homes[at] == id),
-    shown_above: possible_lines[id].filter(at => homes[at] != id),
+    elsewhere: possible_lines[id].filter(at => homes[at] != id),
   })
 
   prove every section in all { tracker.is_ascending(section.lines) }
   prove every section in all {
-    section.attempt is not none and every at: Size {
-      section.lines.has(at) == (at < lines.size and homes[at] == section.attempt)
+    section.owners is [id] and every at: Size {
+      section.lines.has(at) == (at < lines.size and homes[at] == id)
     }
   }
 
   // So each chosen attempt has a section, with the lines that the rules give it.
   prove every section in all { has_its_lines(section, choice, lines, history) }
   prove every id, attempt in history.attempts {
-    is_chosen(attempt, choice) == any section in all { section.attempt == id }
+    is_chosen(attempt, choice) == any section in all { section.owners == [id] }
   }
 
   if choice.failures {
@@ -93,11 +87,26 @@ pub fn sections(choice: Choice, lines: [Line], history: History) -> List<Section
         at => homes[at] is none
           and (may_explain_a_failure(lines[at], history.owners[at]) or missing_starts.has(at))
       )
-    prove has_its_lines(Section { attempt: none, lines: other_lines }, choice, lines, history)
-    if not other_lines.is_empty() { all.push(Section { attempt: none, lines: other_lines }) }
+    prove has_its_lines(Section { owners: [], lines: other_lines }, choice, lines, history)
+    if not other_lines.is_empty() { all.push(Section { owners: [], lines: other_lines }) }
   }
 
-  proof each_line_comes_once(all, choice, lines, history)
+  prove every at in 0..lines.size {
+    if is_shown(at, choice, lines, history) {
+      any section in all {
+        section.owners.first() == homes[at] and section.lines.has(at)
+      }
+    }
+  }
+
+  spec shown = shown_lines(choice, lines, history)
+  prove every at in 0..lines.size { shown.has(at) == is_shown(at, choice, lines, history) }
+  prove every section in all { has_its_lines(section, choice, lines, history) }
+  prove every section in all {
+    every at in section.lines { at < lines.size and is_shown(at, choice, lines, history) }
+  }
+
+  proof each_line_comes_once(all, shown)
   all
 }
 
@@ -107,32 +116,34 @@ fn may_explain_a_failure(line: Line, owners: [AttemptId]) -> Bool {
 }
 
 // Returns the other attempts that could have written some of the section, in the order they began.
-pub fn Section.other_owners(self, history: History) -> List<OtherOwner> {
-  claim every at in @lines {
+pub fn other_owners(section: Section, history: History) -> List<OtherOwner> {
+  claim every at in section.lines {
     every id in history.owners[at] {
-      id == @attempt or any other in result { other.attempt == id and other.lines.has(at) }
+      section.owners.has(id) or any other in result { other.attempt == id and other.lines.has(at) }
     }
   }
 
   claim every other in result {
-    other.attempt != @attempt
-      and every at in other.lines { @lines.has(at) and history.owners[at].has(other.attempt) }
+    not section.owners.has(other.attempt) and every at in other.lines {
+      section.lines.has(at) and history.owners[at].has(other.attempt)
+    }
   }
 
   var lines = Map<AttemptId, List<Size>>()
-  for at in @lines {
+  for at in section.lines {
     for id in history.owners[at] {
-      if id != @attempt { lines.get_or_insert(id, []).push(at) }
+      if not section.owners.has(id) { lines.get_or_insert(id, []).push(at) }
     }
   }
 
   // This step keeps the proof of the second claim quick.
   prove every id, own in lines {
-    id != @attempt and every at in own { @lines.has(at) and history.owners[at].has(id) }
+    not section.owners.has(id)
+      and every at in own { section.lines.has(at) and history.owners[at].has(id) }
   }
 
   var others = lines.map((id, own) => OtherOwner { attempt: id, lines: own })
-  prove every other in others { other.attempt != @attempt }
+  prove every other in others { not section.owners.has(other.attempt) }
   others.sort_by(other => other.attempt)
   others
 }

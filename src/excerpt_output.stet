@@ -37,7 +37,7 @@ pub fn print_excerpt(
   proof excerpt_rows_add_up(pages, sections, lines, history)
   proof page.rows_of_both(top.bytes + pages.flat_map(bytes => bytes), bottom.bytes)
   proof permutation_map(
-    excerpt.in_order(sections),
+    in_order(sections),
     excerpt.shown_lines(choice, lines, history),
     at => excerpt_row(at, lines, history),
   )
@@ -64,12 +64,17 @@ spec fn excerpt_row(at: Int, lines: [Line], history: History) -> List<u8> {
   }
 }
 
-fn excerpt_page(section: excerpt.Section, lines: [Line], history: History) -> List<u8> {
+fn excerpt_page(section: Section, lines: [Line], history: History) -> List<u8> {
   proved require are_single_lines(lines)
   claim page.ends_a_line(result)
   claim page.rows_in(result) == section.lines.map(at => excerpt_row(at, lines, history))
 
-  title = if section.attempt is some(id) { heading([id], history.attempts) } else { "Other lines" }
+  title = if section.owners is [] {
+    "Other lines"
+  } else {
+    heading(section.owners, history.attempts)
+  }
+
   var out = Page()
   out.add_note("")
   out.add_note("== {title}")
@@ -81,11 +86,11 @@ fn excerpt_page(section: excerpt.Section, lines: [Line], history: History) -> Li
     out.add_row(at, lines[at].bytes, number_width, history.is_uncertain(at))
   }
 
-  if not section.shown_above.is_empty() {
-    out.add_note("It may also have written {wording.lines(section.shown_above)}, shown above.")
+  if not section.elsewhere.is_empty() {
+    out.add_note("It may also have written {wording.lines(section.elsewhere)}, shown above.")
   }
 
-  for other in section.other_owners(history) {
+  for other in excerpt.other_owners(section, history) {
     noun = if other.lines.size == 1 { "Line" } else { "Lines" }
     owner = label(history.attempts[other.attempt])
     out.add_note("{noun} {wording.line_numbers(other.lines)} may be from {owner}.")

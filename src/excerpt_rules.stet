@@ -32,16 +32,12 @@ pub spec fn shown_lines(choice: Choice, lines: [Line], history: History) -> List
   range_list(0, lines.size).filter(at => is_shown(at, choice, lines, history))
 }
 
-pub spec fn in_order(all: [Section]) -> List<Int> {
-  all.flat_map(section => section.lines.map(at => Int(at)))
-}
-
 // A section has, in order, the lines that are shown and whose first chosen owner is its attempt.
 spec fn has_its_lines(section: Section, choice: Choice, lines: [Line], history: History) -> Bool {
-  tracker.is_ascending(section.lines) and every at: Size {
+  section.owners.size <= 1 and tracker.is_ascending(section.lines) and every at: Size {
     section.lines.has(at)
       == (is_shown(at, choice, lines, history)
-        and first_chosen_owner(at, choice, history) == section.attempt)
+        and first_chosen_owner(at, choice, history) == section.owners.first())
   }
 }
 

@@ -6,7 +6,8 @@ import ./excerpt { Choice }
 import ./history { Attempt, AttemptId, History }
 import ./page { Page }
 import ./report { Line, Name }
-import ./transcripts { Section }
+import ./section { Section, in_order }
+import ./transcripts
 import ./verdicts { Test, Verdict }
 import ./wording
 
@@ -19,33 +20,25 @@ pub fn print(lines: [Line], history: History, tests: [Test], known: Set<Name>) {
   }
 
   top = summary(history, tests, tests, known, report.hidden_markers(lines))
-  sections = transcripts.sections(history.owners)
-  possible_lines = transcripts.possible_lines(history)
+  sections = transcripts.sections(history)
   io.with_stdout(add => {
     add(top.bytes)
-    for section in sections { add(section_page(section, lines, history, possible_lines)) }
+    for section in sections { add(section_page(section, lines, history)) }
   })
 
   prove io.printed()
-    == top.bytes
-      + sections.flat_map(section => section_page(section, lines, history, possible_lines))
+    == top.bytes + sections.flat_map(section => section_page(section, lines, history))
 
   // Every page was made, so the proof can name them all.
-  prove every section in sections {
-    section_page(section, lines, history, possible_lines) returns _
-  }
+  prove every section in sections { section_page(section, lines, history) returns _ }
 
-  spec pages = sections.map(section => section_page(section, lines, history, possible_lines))
+  spec pages = sections.map(section => section_page(section, lines, history))
 
   // The text is the summary and then those pages, so its rows are theirs.
   prove io.printed() == top.bytes + pages.flat_map(bytes => bytes)
   proof rows_add_up(pages, sections, lines)
   proof page.rows_of_both(top.bytes, pages.flat_map(bytes => bytes))
-  proof permutation_map(
-    transcripts.in_order(sections),
-    range_list(0, lines.size),
-    at => row_for(at, lines),
-  )
+  proof permutation_map(in_order(sections), range_list(0, lines.size), at => row_for(at, lines))
 }
 
 // The text's numbered rows are the report's lines: each once, with its own number and bytes.
@@ -103,12 +96,7 @@ fn summary(
   out
 }
 
-fn section_page(
-  section: Section,
-  lines: [Line],
-  history: History,
-  possible_lines: [List<Size>],
-) -> List<u8> {
+fn section_page(section: Section, lines: [Line], history: History) -> List<u8> {
   proved require are_single_lines(lines)
   claim page.ends_a_line(result)
   claim page.rows_in(result) == section.lines.map(at => row_for(at, lines))
@@ -123,11 +111,8 @@ fn section_page(
     out.add_row(at, lines[at].bytes, number_width, is_doubtful: false)
   }
 
-  if section.owners is [id] {
-    uncertain = possible_lines[id].filter(at => history.is_uncertain(at))
-    if not uncertain.is_empty() {
-      out.add_note("It may also have written {wording.lines(uncertain)}.")
-    }
+  if not section.elsewhere.is_empty() {
+    out.add_note("It may also have written {wording.lines(section.elsewhere)}.")
   }
 
   out.bytes

@@ -1,34 +1,36 @@
 // Sorts a report's lines by who could have written them.
-part proofs/transcripts
+import ./history { History }
+import ./section { Section, each_line_comes_once, in_order }
 
-import ./history { AttemptId, History }
-
-// All the lines that have exactly these possible owners. With one owner, it's a transcript.
-pub data Section { owners: List<AttemptId>, lines: List<Size> }
-
-pub spec fn in_order(all: [Section]) -> List<Int> {
-  all.flat_map(section => section.lines.map(at => Int(at)))
-}
-
-// Returns the transcripts, then the uncertain lines, and then the lines outside any test.
-pub fn sections(owners: [List<AttemptId>]) -> List<Section> {
+// Returns the full text's sections, each with all the lines that have exactly its owners. The
+// transcripts, which have one owner, come first, then the uncertain lines, and then those outside
+// any test.
+pub fn sections(history: History) -> List<Section> {
   // Each line is in one section, once: the one that names its owners.
-  claim every ids in owners {
+  claim every ids in history.owners {
     any section in result { section.owners == ids }
   }
 
   claim result.all_distinct(section => section.owners)
   claim every section in result {
-    section.lines == range_list(0, owners.size).filter(at => owners[at] == section.owners)
+    section.lines
+      == range_list(0, history.owners.size).filter(at => history.owners[at] == section.owners)
   }
 
   // So the sections, one after another, are the report's lines in another order.
-  claim is_permutation(in_order(result), range_list(0, owners.size))
+  claim is_permutation(in_order(result), range_list(0, history.owners.size))
 
+  owners = history.owners
+  possible = possible_lines(history)
   lines = List.filled_by(owners.size, at => Size(at))
   prove lines == range_list(0, owners.size)
   groups = lines.group_by(at => copy owners[at])
-  var all = groups.map((ids, group) => Section { owners: ids, lines: group })
+  var all = groups.map((ids, group) => Section {
+    owners: ids,
+    lines: group,
+    elsewhere: if ids is [id] { possible[id].filter(at => history.is_uncertain(at)) } else { [] },
+  })
+
   prove every at in 0..owners.size { lines[at] == at and groups.has(owners[at]) }
   prove every ids in owners {
     any section in all { section.owners == ids }
@@ -45,12 +47,7 @@ pub fn sections(owners: [List<AttemptId>]) -> List<Section> {
   }
 
   all.sort_by(section => (section.owners.is_empty(), section.owners.size > 1))
-  prove every at in in_order(all) + range_list(0, owners.size) {
-    in_order(all).count_of(at) == range_list(0, owners.size).count_of(at)
-  } by {
-    line_is_counted_once(all, owners, at)
-  }
-
+  proof each_line_comes_once(all, range_list(0, owners.size))
   all
 }
 

@@ -2,9 +2,19 @@ import ./report
 import ./tracker
 
 test "transcripts come first, and a shared line is in none of them" {
-  expect sections([[], [0], [1], [0, 1], [0], [0, 1], [2], []]) == [
-    Section { owners: [0], lines: [1, 4] },
-    Section { owners: [1], lines: [2] },
+  history = tracker.track(report.parse("""
+    banner
+    [w1] === RUN   A
+    [w2] === RUN   B
+    shared
+    [w1] own
+    shared
+    [w3] === RUN   C
+    [w4] idle
+    """))
+  expect sections(history) == [
+    Section { owners: [0], lines: [1, 4], elsewhere: [3, 5] },
+    Section { owners: [1], lines: [2], elsewhere: [3, 5] },
     Section { owners: [2], lines: [6] },
     Section { owners: [0, 1], lines: [3, 5] },
     Section { owners: [], lines: [0, 7] },

@@ -11,7 +11,7 @@ proof fn rows_add_up(pages: [List<u8>], sections: [Section], lines: [Line]) {
   decreases pages.size
   claim page.ends_a_line(pages.flat_map(bytes => bytes))
   claim page.rows_in(pages.flat_map(bytes => bytes))
-    == transcripts.in_order(sections).map(at => row_for(at, lines))
+    == in_order(sections).map(at => row_for(at, lines))
 
   if pages.size > 0 {
     last = pages.size - 1
@@ -22,7 +22,7 @@ proof fn rows_add_up(pages: [List<u8>], sections: [Section], lines: [Line]) {
 
 proof fn excerpt_rows_add_up(
   pages: [List<u8>],
-  sections: [excerpt.Section],
+  sections: [Section],
   lines: [Line],
   history: History,
 ) {
@@ -35,7 +35,7 @@ proof fn excerpt_rows_add_up(
   decreases pages.size
   claim page.ends_a_line(pages.flat_map(bytes => bytes))
   claim page.rows_in(pages.flat_map(bytes => bytes))
-    == excerpt.in_order(sections).map(at => excerpt_row(at, lines, history))
+    == in_order(sections).map(at => excerpt_row(at, lines, history))
 
   if pages.size > 0 {
     last = pages.size - 1
