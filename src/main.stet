@@ -64,11 +64,9 @@ fn run(options: Options) -> u8 {
 
   claim if succeeds and not options.json and not options.compare and options.choice() is none {
     any io.Reader.read_all(_, _) returned input {
+      found = analysis.analyze(input, name_set(options.known))
       io.printed() is some(text)
-        and text_output.shows_each_line_once(
-          text,
-          analysis.analyze(input, name_set(options.known)).lines,
-        )
+        and text_output.shows_each_line_once(text, found.lines, found.history)
     }
   }
 

@@ -13,37 +13,35 @@ import ./wording
 
 const verdict_width = 17
 
+// The full text's headings name all of a line's owners. An excerpt's name just the attempt that was
+// chosen, so it marks an uncertain row, and names the other owners in notes.
+table View | ownerless_heading: Str {
+  full     | "Outside any test"
+  excerpt  | "Other lines"
+}
+
 pub fn print(lines: [Line], history: History, tests: [Test], known: Set<Name>) {
   proved require are_single_lines(lines) and history.owners.size == lines.size
   claim if succeeds {
-    io.printed() is some(text) and shows_each_line_once(text, lines)
+    io.printed() is some(text) and shows_each_line_once(text, lines, history)
   }
 
   top = summary(history, tests, tests, known, report.hidden_markers(lines))
   sections = transcripts.sections(history)
-  io.with_stdout(add => {
-    add(top.bytes)
-    for section in sections { add(section_page(section, lines, history)) }
-  })
-
-  prove io.printed()
-    == top.bytes + sections.flat_map(section => section_page(section, lines, history))
-
-  // Every page was made, so the proof can name them all.
-  prove every section in sections { section_page(section, lines, history) returns _ }
-
-  spec pages = sections.map(section => section_page(section, lines, history))
-
-  // The text is the summary and then those pages, so its rows are theirs.
-  prove io.printed() == top.bytes + pages.flat_map(bytes => bytes)
-  proof rows_add_up(pages, sections, lines)
-  proof page.rows_of_both(top.bytes, pages.flat_map(bytes => bytes))
-  proof permutation_map(in_order(sections), range_list(0, lines.size), at => row_for(at, lines))
+  print_pages(top, sections, Page(), :full, lines, history)
+  proof permutation_map(
+    in_order(sections),
+    range_list(0, lines.size),
+    at => row_for(at, :full, lines, history),
+  )
 }
 
 // The text's numbered rows are the report's lines: each once, with its own number and bytes.
-pub spec fn shows_each_line_once(text: [u8], lines: [Line]) -> Bool {
-  is_permutation(page.rows_in(text), range_list(0, lines.size).map(at => row_for(at, lines)))
+pub spec fn shows_each_line_once(text: [u8], lines: [Line], history: History) -> Bool {
+  is_permutation(
+    page.rows_in(text),
+    range_list(0, lines.size).map(at => row_for(at, :full, lines, history)),
+  )
 }
 
 pub spec fn are_single_lines(lines: [Line]) -> Bool {
@@ -52,12 +50,50 @@ pub spec fn are_single_lines(lines: [Line]) -> Bool {
   }
 }
 
-spec fn row_for(at: Int, lines: [Line]) -> List<u8> {
-  if 0 <= at < lines.size {
-    page.row(at, lines[at].bytes, signed_decimal(lines.size).size, is_doubtful: false)
+spec fn row_for(at: Int, view: View, lines: [Line], history: History) -> List<u8> {
+  is_doubtful = view is :excerpt and history.owners.get(at) is some(owners) and owners.size > 1
+  if lines.get(at) is some(line) {
+    page.row(at, line.bytes, signed_decimal(lines.size).size, is_doubtful)
   } else {
     []
   }
+}
+
+// Prints the sections between two pages of notes.
+fn print_pages(
+  top: Page,
+  sections: [Section],
+  bottom: Page,
+  view: View,
+  lines: [Line],
+  history: History,
+) {
+  proved require are_single_lines(lines)
+  proved require page.rows_in(top.bytes).is_empty() and page.rows_in(bottom.bytes).is_empty()
+  claim if succeeds {
+    io.printed() is some(text)
+      and page.rows_in(text) == in_order(sections).map(at => row_for(at, view, lines, history))
+  }
+
+  io.with_stdout(add => {
+    add(top.bytes)
+    for section in sections { add(section_page(section, view, lines, history)) }
+    add(bottom.bytes)
+  })
+
+  prove io.printed()
+    == top.bytes
+      + sections.flat_map(section => section_page(section, view, lines, history))
+      + bottom.bytes
+
+  // Every page was made, so the proof can name them all.
+  prove every section in sections { section_page(section, view, lines, history) returns _ }
+  spec pages = sections.map(section => section_page(section, view, lines, history))
+
+  // The text is those pages between two that have no rows.
+  proof rows_add_up(pages, sections, view, lines, history)
+  proof page.rows_of_both(top.bytes, pages.flat_map(bytes => bytes))
+  proof page.rows_of_both(top.bytes + pages.flat_map(bytes => bytes), bottom.bytes)
 }
 
 // The totals count all the tests, and those that are `listed` get a row.
@@ -96,25 +132,28 @@ fn summary(
   out
 }
 
-fn section_page(section: Section, lines: [Line], history: History) -> List<u8> {
+fn section_page(section: Section, view: View, lines: [Line], history: History) -> List<u8> {
   proved require are_single_lines(lines)
   claim page.ends_a_line(result)
-  claim page.rows_in(result) == section.lines.map(at => row_for(at, lines))
+  claim page.rows_in(result) == section.lines.map(at => row_for(at, view, lines, history))
 
   var out = Page()
   out.add_note("")
-  out.add_note("== {heading(section.owners, history.attempts)}")
+  out.add_note("== {heading(section.owners, view, history.attempts)}")
   number_width = "{lines.size}".size
   for done, at in section.lines {
-    invariant page.rows_in(out.bytes) == section.lines[..done].map(each => row_for(each, lines))
+    invariant page.rows_in(out.bytes)
+      == section.lines[..done].map(each => row_for(each, view, lines, history))
 
-    out.add_row(at, lines[at].bytes, number_width, is_doubtful: false)
+    out.add_row(at, lines[at].bytes, number_width, view is :excerpt and history.is_uncertain(at))
   }
 
   if not section.elsewhere.is_empty() {
-    out.add_note("It may also have written {wording.lines(section.elsewhere)}.")
+    place = if view is :excerpt { ", shown above" } else { "" }
+    out.add_note("It may also have written {wording.lines(section.elsewhere)}{place}.")
   }
 
+  if view is :excerpt { add_other_owners(edit out, section, history) }
   out.bytes
 }
 
@@ -139,11 +178,11 @@ fn verdict_row(judged: Test, attempts: [Attempt], known: Set<Name>) -> Text {
   "{row} ({judged.attempts.map(id => attempts[id].outcome().name).join(", then ")}){mark}"
 }
 
-fn heading(owners: [AttemptId], attempts: [Attempt]) -> Text {
+fn heading(owners: [AttemptId], view: View, attempts: [Attempt]) -> Text {
   claim not result.bytes.has('\n')
 
   match owners {
-    [] => "Outside any test"
+    [] => view.ownerless_heading
     [id] => "{label(attempts[id])}: {ending(attempts[id])}"
     else => "Uncertain: {owners.map(id => label(attempts[id])).join(" or ")}"
   }

@@ -277,7 +277,7 @@ fn model_excerpt(input: Str, failures: Bool, names: [Text]) -> Text {
     own = all_lines.filter(at => history.owners[at].has(id))
     above = own.filter(at => shown.has(at))
     rows = own.filter(at => not shown.has(at))
-    text += "\n== {heading([id], history.attempts)}\n{model_rows(rows, input, history)}"
+    text += "\n== {heading([id], :full, history.attempts)}\n{model_rows(rows, input, history)}"
     if not above.is_empty() {
       text += "It may also have written {wording.lines(above)}, shown above.\n"
     }

@@ -8,17 +8,10 @@ pub fn line_number(at: Size) -> Int { at + 1 }
 
 pub fn line(at: Size) -> Text { "line {line_number(at)}" }
 
-// Describes ascending lines, as in "lines 2, 5-7".
-pub fn lines(ascending: [Size]) -> Text {
-  claim not result.bytes.has('\n')
-
-  noun = if ascending.size == 1 { "line" } else { "lines" }
-  "{noun} {line_numbers(ascending)}"
-}
-
-// Just the numbers, as in "2, 5-7".
-pub fn line_numbers(ascending: [Size]) -> Text {
-  claim not result.bytes.has('\n')
+// Describes ascending lines, as in "lines 2, 5-7". To begin a sentence, pass "Line".
+pub fn lines(ascending: [Size], noun: Str = "line") -> Text {
+  claim result.bytes.starts_with(noun.bytes)
+  claim if not noun.bytes.has('\n') { not result.bytes.has('\n') }
 
   var ranges = List<Text>(), from = 0
   for index, at in ascending {
@@ -28,9 +21,11 @@ pub fn line_numbers(ascending: [Size]) -> Text {
     from = index + 1
   }
 
-  ranges.join(", ")
+  plural = if ascending.size == 1 { "" } else { "s" }
+  "{noun}{plural} {ranges.join(", ")}"
 }
 
 expect lines([0]) == "line 1"
 expect lines([1, 4, 5, 6, 8, 9]) == "lines 2, 5-7, 9-10"
+expect lines([1, 2], noun: "Line") == "Lines 2-3"
 expect name("a\x1b[2J") == "a\u{fffd}[2J"
