@@ -54,7 +54,9 @@ pub fn analyze(input: [u8], known: Set<Name> = Set()) -> Analysis {
   // These two steps keep the proof quick, by coming before the facts about the status.
   proof owners_move_on(lines, history)
   prove no_abandoned_test_passes(lines, history.attempts, tests)
-  status = exit_status.decide(lines, history, tests, known)
+  prove history.gaps.hidden_markers.is_empty()
+    == every line in lines { not report.could_hide_a_marker(line) }
+  status = exit_status.decide(history, tests, known)
   analysis = Analysis { lines, history, tests, status }
   prove every at in 0..analysis.lines.size { keeps_any_failure(analysis, at) } by {
     failure_is_kept(analysis, at)

@@ -80,13 +80,9 @@ pub fn sections(choice: Choice, lines: [Line], history: History) -> List<Section
   }
 
   if choice.failures {
-    missing_starts = Set.of(history.missing_starts)
-    other_lines = List
-      .filled_by(lines.size, at => Size(at))
-      .filter(
-        at => homes[at] is none
-          and (may_explain_a_failure(lines[at], history.owners[at]) or missing_starts.has(at))
-      )
+    is_wanted = may_explain_a_failure(lines, history)
+    other_lines =
+      List.filled_by(lines.size, at => Size(at)).filter(at => homes[at] is none and is_wanted[at])
     prove has_its_lines(Section { owners: [], lines: other_lines }, choice, lines, history)
     if not other_lines.is_empty() { all.push(Section { owners: [], lines: other_lines }) }
   }
@@ -110,9 +106,22 @@ pub fn sections(choice: Choice, lines: [Line], history: History) -> List<Section
   all
 }
 
-// A build error belongs to no test, and a crash can come while only tests that passed are open.
-fn may_explain_a_failure(line: Line, owners: [AttemptId]) -> Bool {
-  line.event is :crash or line.may_hide_marker or owners.is_empty()
+// Says of each line whether --failures shows it, whoever wrote it. A build error belongs to no
+// test, and a crash or a gap can come while only tests that passed are open.
+fn may_explain_a_failure(lines: [Line], history: History) -> List<Bool> {
+  claim result.size == lines.size and every at: Size {
+    if at < lines.size {
+      result[at]
+        == (history.owners[at].is_empty()
+          or lines[at].event is :crash
+          or history.gaps.lines().has(at))
+    }
+  }
+
+  var answers =
+    List.filled_by(lines.size, at => history.owners[at].is_empty() or lines[at].event is :crash)
+  for at in history.gaps.lines() { answers[at] = true }
+  answers
 }
 
 // Returns the other attempts that could have written some of the section, in the order they began.

@@ -15,7 +15,7 @@ pub fn print_excerpt(
 
   listed =
     tests.filter(each => each.verdict is not :passed | :skipped or choice.names_test(each.name))
-  top = summary(history, tests, listed, known, report.hidden_markers(lines))
+  top = summary(history, tests, listed, known)
   sections = excerpt.sections(choice, lines, history)
   bottom = footer(sections.sum(section => section.lines.size), lines.size)
   print_pages(top, sections, bottom, :excerpt, lines, history)

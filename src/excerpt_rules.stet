@@ -24,8 +24,8 @@ pub spec fn is_shown(at: Int, choice: Choice, lines: [Line], history: History) -
       or (choice.failures
         and (owners.size == 0
           or line.event is :crash
-          or line.may_hide_marker
-          or any listed in history.missing_starts { listed == at })))
+          or (any gap in history.gaps.hidden_markers { gap == at })
+          or any gap in history.gaps.missing_starts { gap == at })))
 }
 
 pub spec fn shown_lines(choice: Choice, lines: [Line], history: History) -> List<Int> {

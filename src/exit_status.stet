@@ -14,15 +14,13 @@ pub table Status | exit_code: u8 {
   in_doubt       | 4
 }
 
-pub fn decide(lines: [Line], history: History, tests: [Test], known: Set<Name>) -> Status {
+pub fn decide(history: History, tests: [Test], known: Set<Name>) -> Status {
   has_new_trouble =
     tests.any(each => each.verdict is :failed | :interrupted and not each.is_known_failure(known))
   if tests.is_empty() or was_cut_short(history) or has_new_trouble { return :not_passed }
 
-  // A hidden marker or a missing start could stand for a failure or a crash.
-  if lines.any(line => line.may_hide_marker) or not history.missing_starts.is_empty() {
-    return :in_doubt
-  }
+  // A marker that was lost could stand for a failure or a crash.
+  if not history.gaps.is_empty() { return :in_doubt }
 
   if tests.any(each => each.verdict is :failed | :passed_on_retry) { :excused } else { :passed }
 }

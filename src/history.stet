@@ -8,10 +8,18 @@ pub data History {
   attempts: List<Attempt> = [],        // In the order they began.
   owners: List<List<AttemptId>> = [],  // For each line, the attempts that could have written it.
   crashes: List<Crash> = [],
-  missing_starts: List<Size> = [],  // The lines that lack a start, in order.
+  gaps: Gaps = Gaps {},
 }
 
 pub fn History.is_uncertain(self, line: Size) -> Bool { @owners[line].size > 1 }
+
+// The lines which suggest that a marker was lost, so that the history may be incomplete. Each list
+// is ascending.
+pub data Gaps { hidden_markers: List<Size> = [], missing_starts: List<Size> = [] }
+
+pub fn Gaps.is_empty(self) -> Bool { @hidden_markers.is_empty() and @missing_starts.is_empty() }
+
+pub fn Gaps.lines(self) -> List<Size> { @hidden_markers + @missing_starts }
 
 // One run of a test.
 pub data Attempt {

@@ -63,9 +63,8 @@ spec fn is_faithful(document: Document, lines: [Line], history: History, tests: 
     and (every id, entry in document.attempts {
       is_outcome_of(entry.outcome, history.attempts[id].ending)
     })
-    and document.hidden_markers
-      == range_list(0, lines.size).filter(at => lines[at].may_hide_marker).map(at => at + 1)
-    and document.missing_starts == history.missing_starts.map(at => at + 1)
+    and document.hidden_markers == history.gaps.hidden_markers.map(at => at + 1)
+    and document.missing_starts == history.gaps.missing_starts.map(at => at + 1)
     and document.crashes.size == history.crashes.size
     and every k, entry in document.crashes {
       crash = history.crashes[k]
@@ -113,8 +112,8 @@ fn document_of(lines: [Line], history: History, tests: [Test]) -> Document {
       victims: crash.victims,
       suspects: crash.suspects,
     }),
-    hidden_markers: report.hidden_markers(lines).map(line_number),
-    missing_starts: history.missing_starts.map(line_number),
+    hidden_markers: history.gaps.hidden_markers.map(line_number),
+    missing_starts: history.gaps.missing_starts.map(line_number),
     lines: List.filled_by(lines.size, at => line_entry(at, lines[at].bytes, history.owners[at])),
   }
 }

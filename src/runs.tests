@@ -348,7 +348,7 @@ test "a run that went wrong isn't green, even if every marker that shows it is h
   text = run.report(hidden, each("bye", "\x1b[0m")).replace("--- PASS: A\n", "hello\n")
   found = analysis.analyze(text)
   expect found.status.exit_code is 1 | 4
-  expect report.hidden_markers(found.lines) == hidden
+  expect found.history.gaps.hidden_markers == hidden
 }
 
 // A run that CI lets through if all of its tests are known: nothing crashes or prints directly, and

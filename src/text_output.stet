@@ -3,7 +3,7 @@ part excerpt_output, proofs/text_output
 
 import io
 import ./excerpt { Choice }
-import ./history { Attempt, AttemptId, History }
+import ./history { Attempt, AttemptId, Gaps, History }
 import ./page { Page }
 import ./report { Line, Name }
 import ./section { Section, in_order }
@@ -26,7 +26,7 @@ pub fn print(lines: [Line], history: History, tests: [Test], known: Set<Name>) {
     io.printed() is some(text) and shows_each_line_once(text, lines, history)
   }
 
-  top = summary(history, tests, tests, known, report.hidden_markers(lines))
+  top = summary(history, tests, tests, known)
   sections = transcripts.sections(history)
   print_pages(top, sections, Page(), :full, lines, history)
   proof permutation_map(
@@ -97,13 +97,7 @@ fn print_pages(
 }
 
 // The totals count all the tests, and those that are `listed` get a row.
-fn summary(
-  history: History,
-  tests: [Test],
-  listed: [Test],
-  known: Set<Name>,
-  hidden_markers: [Size],
-) -> Page {
+fn summary(history: History, tests: [Test], listed: [Test], known: Set<Name>) -> Page {
   claim page.rows_in(result.bytes).is_empty()
 
   var out = Page()
@@ -119,14 +113,15 @@ fn summary(
     }
   }
 
+  Gaps { hidden_markers, missing_starts } = history.gaps
   if not hidden_markers.is_empty() {
     out.add_note("")
     out.add_note("A marker may be hidden in {wording.lines(hidden_markers)}.")
   }
 
-  if not history.missing_starts.is_empty() {
+  if not missing_starts.is_empty() {
     out.add_note("")
-    out.add_note("A start may be missing before {wording.lines(history.missing_starts)}.")
+    out.add_note("A start may be missing before {wording.lines(missing_starts)}.")
   }
 
   out

@@ -1,7 +1,7 @@
 // Follows which tests are open, to work out who could have written each line.
 part tracker_rules, proofs/tracker
 
-import ./history { Attempt, AttemptId, Cause, Crash, Ending, History, Start }
+import ./history { Attempt, AttemptId, Cause, Crash, Ending, Gaps, History, Start }
 import ./report { Finish, Line, Name, Worker }
 
 type Tracker {
@@ -36,7 +36,8 @@ pub fn track(lines: [Line]) -> History {
   claim every_result_is_owned(result.owners, result.attempts, lines, lines.size)
   claim every_crash_is_reported(result.crashes, result.attempts, lines, lines.size)
   claim only_the_unfinished_are_listed(result.crashes, result.attempts, lines)
-  claim missing_starts_are_listed(result.missing_starts, result.attempts, lines, lines.size)
+  claim hidden_markers_are_listed(result.gaps.hidden_markers, lines)
+  claim missing_starts_are_listed(result.gaps.missing_starts, result.attempts, lines, lines.size)
 
   // The first of these says who owns a message. The other two don't use `could_write`, so a slip in
   // it that dropped a real writer would still be caught.
@@ -96,7 +97,7 @@ pub fn track(lines: [Line]) -> History {
     crashes: crashes.map(crash => without_survivors(crash, attempts)),
     attempts,
     owners,
-    missing_starts,
+    gaps: Gaps { hidden_markers: report.hidden_markers(lines), missing_starts },
   }
 }
 

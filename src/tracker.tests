@@ -226,8 +226,12 @@ test "a result lacks a start if it fits no open attempt, and a subtest if none c
     "=== RUN   A/x/y",
     "=== RUN   /x",
   )
-  expect history_of(["[w1] === RUN   A", "=== RUN   B", "--- PASS: B (0.0s)", last]).missing_starts
-    == [3]
+  expect history_of([
+    "[w1] === RUN   A",
+    "=== RUN   B",
+    "--- PASS: B (0.0s)",
+    last,
+  ]).gaps.missing_starts == [3]
 }
 
 test "a line lacks no start if it's only unsure which attempt is meant" {
@@ -239,5 +243,5 @@ test "a line lacks no start if it's only unsure which attempt is meant" {
     "[w3] !!! CRASH: killed",
     last,
   ])
-  expect run.missing_starts.is_empty()
+  expect run.gaps.missing_starts.is_empty()
 }

@@ -218,6 +218,13 @@ spec fn only_the_unfinished_are_listed(
   }
 }
 
+// The lines that may hide a marker are listed in order, and no others are.
+pub spec fn hidden_markers_are_listed(listed: [Size], lines: [Line]) -> Bool {
+  is_ascending(listed) and every at: Size {
+    listed.has(at) == (at < lines.size and lines[at].may_hide_marker)
+  }
+}
+
 // The lines that lack a start are listed in order, and no others are.
 pub spec fn missing_starts_are_listed(
   listed: [Size],

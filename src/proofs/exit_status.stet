@@ -21,10 +21,10 @@ proof fn no_trouble_without_a_marker(lines: [Line], attempts: [Attempt]) {
 proof fn missing_starts_tell_all(lines: [Line], history: History) {
   require tracker.every_attempt_has_a_marker(history.attempts, lines)
   require tracker.missing_starts_are_listed(
-    history.missing_starts, history.attempts, lines, lines.size,
+    history.gaps.missing_starts, history.attempts, lines, lines.size,
   )
-  claim history.missing_starts.is_empty() == no_line_lacks_a_start(lines, history.attempts)
-  claim if history.missing_starts.is_empty() { shows_every_beginning(lines) }
+  claim history.gaps.missing_starts.is_empty() == no_line_lacks_a_start(lines, history.attempts)
+  claim if history.gaps.missing_starts.is_empty() { shows_every_beginning(lines) }
 
   // An attempt that's open at a later line was begun by a start marker.
   prove every attempt in history.attempts {
