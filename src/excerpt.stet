@@ -28,12 +28,12 @@ pub fn Choice.names_test(self, name: Name) -> Bool {
 }
 
 // Returns the first of the names that chooses no attempt.
-pub fn Choice.unknown_name(self, attempts: [Attempt]) -> Name? {
+pub fn Choice.name_without_a_test(self, attempts: [Attempt]) -> Name? {
   claim result == @names.keys()
     .first_where(wanted => attempts.all(attempt => not is_named_by(attempt.name, wanted)))
 
-  known = Set.of(attempts.flat_map(attempt => naming.covering(attempt.name, @names)))
-  @names.keys().first_where(name => not known.has(name))
+  used = Set.of(attempts.flat_map(attempt => naming.covering(attempt.name, @names)))
+  @names.keys().first_where(name => not used.has(name))
 }
 
 // Returns a section for each chosen attempt, in the order that they began, and then one with no

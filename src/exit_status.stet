@@ -11,7 +11,7 @@ pub table Status | exit_code: u8 {
   passed         | 0
   not_passed     | 1
   excused        | 3  // All that went wrong is a known failure, or was put right by a retry.
-  in_doubt       | 4
+  has_gaps       | 4
 }
 
 pub fn decide(history: History, tests: [Test], known: Set<Name>) -> Status {
@@ -20,7 +20,7 @@ pub fn decide(history: History, tests: [Test], known: Set<Name>) -> Status {
   if tests.is_empty() or was_cut_short(history) or has_new_trouble { return :not_passed }
 
   // A marker that was lost could stand for a failure or a crash.
-  if not history.gaps.is_empty() { return :in_doubt }
+  if not history.gaps.is_empty() { return :has_gaps }
 
   if tests.any(each => each.verdict is :failed | :passed_on_retry) { :excused } else { :passed }
 }

@@ -18,9 +18,9 @@ test status_of {
   []                            => :not_passed
 }
 
-test "a hidden marker puts a passing run in doubt, and doesn't help a failing one" {
-  expect status_of([run, passes, hidden]) == :in_doubt
-  expect status_of([run, failure, retry, passes, hidden]) == :in_doubt
+test "a hidden marker is a gap in a passing run, and doesn't help a failing one" {
+  expect status_of([run, passes, hidden]) == :has_gaps
+  expect status_of([run, failure, retry, passes, hidden]) == :has_gaps
   expect status_of([run, failure, hidden]) == :not_passed
   expect status_of([run, passes, crash, hidden]) == :not_passed
   expect status_of([hidden]) == :not_passed

@@ -11,6 +11,7 @@ pub data History {
   gaps: Gaps = Gaps {},
 }
 
+// Several attempts could have written the line.
 pub fn History.is_uncertain(self, line: Size) -> Bool { @owners[line].size > 1 }
 
 // The lines which suggest that a marker was lost, so that the history may be incomplete. Each list

@@ -37,9 +37,9 @@ fn name_set(arguments: [cli.AnyText]) -> Set<Name> {
   Set.of(arguments.map(name => system.raw_name_bytes(name.text())))
 }
 
-type UnknownTest { name: Name }
+type NoSuchTest { name: Name }
 
-UnknownTest is Shown {
+NoSuchTest is Shown {
   fn text(self) -> LogLine {
     "no such test: {system.unquoted_line(system.decode_file_name(@name))}"
   }
@@ -93,7 +93,7 @@ fn run(options: Options) -> u8 {
       add("\n")
     })
   } else if options.choice() is some(choice) {
-    if choice.unknown_name(history.attempts) is some(name) { fail UnknownTest { name } }
+    if choice.name_without_a_test(history.attempts) is some(name) { fail NoSuchTest { name } }
     text_output.print_excerpt(choice, lines, history, tests, known)
   } else {
     text_output.print(lines, history, tests, known)

@@ -783,8 +783,8 @@ fn model_known(plain: CommandResult, names: [Str], ends_open: Bool) -> CommandRe
   }
 
   if is_red or not has_known_failure { return CommandResult { ..plain, stdout } }
-  is_in_doubt = stdout.contains("A marker may be hidden") or stdout.contains("may be missing")
-  CommandResult { exit_code: if is_in_doubt { 4 } else { 3 }, stdout }
+  has_gaps = stdout.contains("A marker may be hidden") or stdout.contains("may be missing")
+  CommandResult { exit_code: if has_gaps { 4 } else { 3 }, stdout }
 }
 
 test "--known does what a slow model does to the answer without it" (stories: Stories)
@@ -806,7 +806,7 @@ test "--known does what a slow model does to the answer without it" (stories: St
   })
 }
 
-test "a report that lost its top is in doubt, and --failures shows why" with scenarios {
+test "a report that lost its top exits with 4, and --failures shows why" with scenarios {
   input = """
     [w1] --- PASS: Cart (0.01s)
     [w2]     === RUN   Sync/upload

@@ -20,9 +20,9 @@ pub spec fn is_row(text: [u8]) -> Bool {
 }
 
 // The row for line `at`: its number, and its bytes up to the LF.
-pub spec fn row(at: Int, line: [u8], number_width: Int, is_doubtful: Bool) -> List<u8> {
+pub spec fn row(at: Int, line: [u8], number_width: Int, is_uncertain: Bool) -> List<u8> {
   signed_decimal(at + 1).pad_start(number_width, ' ')
-    + (if is_doubtful { " ? " } else { " | " })
+    + (if is_uncertain { " ? " } else { " | " })
     + (line.strip_suffix("\n") else line)
 }
 
@@ -41,15 +41,15 @@ pub fn Page.add_note(edit self, note: Str) {
   @bytes.push('\n')
 }
 
-pub fn Page.add_row(edit self, at: Size, line: [u8], number_width: Size, is_doubtful: Bool) {
+pub fn Page.add_row(edit self, at: Size, line: [u8], number_width: Size, is_uncertain: Bool) {
   proved require every k in 0..line.size - 1 { line[k] != '\n' }
-  claim rows_in(@bytes) == rows_in(old @bytes) + [row(at, line, number_width, is_doubtful)]
+  claim rows_in(@bytes) == rows_in(old @bytes) + [row(at, line, number_width, is_uncertain)]
 
   number = "{wording.line_number(at)}".pad_start(number_width)
-  prove row(at, line, number_width, is_doubtful)[number.size + 1] is '|' | '?'
-  proof one_more_line(@bytes, row(at, line, number_width, is_doubtful))
+  prove row(at, line, number_width, is_uncertain)[number.size + 1] is '|' | '?'
+  proof one_more_line(@bytes, row(at, line, number_width, is_uncertain))
   @bytes.extend(number)
-  @bytes.extend(if is_doubtful { " ? " } else { " | " })
+  @bytes.extend(if is_uncertain { " ? " } else { " | " })
   @bytes.extend(line.strip_suffix("\n") else line)
   @bytes.push('\n')
 }

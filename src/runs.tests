@@ -368,7 +368,7 @@ fn code_if_all_are_known(lines: [Str]) -> u8 {
   analysis.analyze(lines.join("\n"), Set.of(names.map(name => copy name.bytes))).status.exit_code
 }
 
-test "a report that lost its top is in doubt just if a test was running at the cut" (seed: u64) {
+test "a report that lost its top exits with 4 just if a test was running at the cut" (seed: u64) {
   run = calm_run(seed, each(1, 3))
   text = run.report()
   lines = text.lines()

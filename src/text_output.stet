@@ -51,9 +51,9 @@ pub spec fn are_single_lines(lines: [Line]) -> Bool {
 }
 
 spec fn row_for(at: Int, view: View, lines: [Line], history: History) -> List<u8> {
-  is_doubtful = view is :excerpt and history.owners.get(at) is some(owners) and owners.size > 1
+  is_uncertain = view is :excerpt and history.owners.get(at) is some(owners) and owners.size > 1
   if lines.get(at) is some(line) {
-    page.row(at, line.bytes, signed_decimal(lines.size).size, is_doubtful)
+    page.row(at, line.bytes, signed_decimal(lines.size).size, is_uncertain)
   } else {
     []
   }

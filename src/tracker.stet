@@ -63,7 +63,7 @@ pub fn track(lines: [Line]) -> History {
     invariant every ids in owners { is_ascending(ids) }
     invariant every_result_is_owned(owners, tracker.attempts, lines, at)
     invariant owners_are_the_writers(owners, tracker.attempts, lines, at)
-    invariant doubts_are_right(tracker.attempts, lines, at)
+    invariant may_be_over_is_right(tracker.attempts, lines, at)
     invariant every_crash_is_reported(tracker.crashes, tracker.attempts, lines, at)
     invariant missing_starts_are_listed(tracker.missing_starts, tracker.attempts, lines, at)
     invariant every worker: Worker? {
@@ -83,7 +83,7 @@ pub fn track(lines: [Line]) -> History {
     proof causes_stay(before, tracker.attempts, lines, at)
     proof nothing_starts_to_linger(before, tracker.attempts, line, at)
     proof workers_keep_to_one_test(before, tracker.attempts, lines, at)
-    proof doubts_stay_right(before, tracker.attempts, lines, at)
+    proof may_be_over_stays_right(before, tracker.attempts, lines, at)
     proof missing_starts_stay(listed, tracker.missing_starts, before, tracker.attempts, lines, at)
     proof results_stay_owned(earlier, before, tracker.attempts, lines, at)
     proof writers_stay_right(earlier, owners[at], before, tracker.attempts, lines, at)
@@ -155,7 +155,7 @@ fn Tracker.follow(edit self, line: Line, at: Size) -> List<AttemptId> {
     @attempts.size > old @attempts.size and result == [old @attempts.size]
   }
 
-  claim notes_doubts(old @attempts, @attempts, line)
+  claim notes_what_may_be_over(old @attempts, @attempts, line)
   claim cuts_off_rightly(old @attempts, @attempts, line, at)
   claim notes_missing_start(old @missing_starts, @missing_starts, old @attempts, line, at)
   claim is_ascending(result)
@@ -260,7 +260,7 @@ fn Tracker.start(edit self, name: Name, worker: Worker?, start: Start, at: Size)
     if line.worker == worker
         and line.event == if start is :run { :run(name) } else { :retry(name) } {
       is_begun_by(@attempts[result], line, @attempts)
-        and notes_doubts(old @attempts, @attempts, line)
+        and notes_what_may_be_over(old @attempts, @attempts, line)
         and cuts_off_rightly(old @attempts, @attempts, line, at)
         and notes_missing_start(old @missing_starts, @missing_starts, old @attempts, line, at)
     }
@@ -284,10 +284,10 @@ fn Tracker.start(edit self, name: Name, worker: Worker?, start: Start, at: Size)
   prove if attempt.parent is some(parent) { @attempts[parent].ending is :open }
 
   // A worker runs one test at a time. This follows the restart, which is the better explanation.
-  if worker is some(known) and not name.has('/') { @move_on(known, at) }
+  if worker is some(tag) and not name.has('/') { @move_on(tag, at) }
 
   // A parent that starts a subtest wasn't waiting, so its earlier ones may have gone silent.
-  @doubt(@open_siblings(name, worker))
+  @mark_as_maybe_over(@open_siblings(name, worker))
   id = @attempts.size
   @attempts.push(attempt)
   @open.push(id)
@@ -332,7 +332,7 @@ fn Tracker.finish(
   claim every line: Line {
     if line.worker == worker and line.event == :finish(name, finish) {
       names_all_finishers(result, @attempts, line, at, @last_crashes.get(worker))
-        and notes_doubts(old @attempts, @attempts, line)
+        and notes_what_may_be_over(old @attempts, @attempts, line)
         and cuts_off_rightly(old @attempts, @attempts, line, at)
         and notes_missing_start(old @missing_starts, @missing_starts, old @attempts, line, at)
     }
@@ -366,7 +366,7 @@ fn Tracker.finish(
   // Guessing could pass a test that never finished, and ignoring it could hide a failure, so it's
   // recorded as an attempt of its own. Any of the candidates may be over now, in which case its
   // parent can write again.
-  @doubt(candidates)
+  @mark_as_maybe_over(candidates)
   if candidates.is_empty() { @missing_starts.push(at) }
   prove if candidates.size > 1 {
     candidates[0] != candidates[1]
@@ -414,10 +414,10 @@ fn Tracker.crash(edit self, worker: Worker?, at: Size) -> List<AttemptId> {
 }
 
 // Notes that these attempts may be over, though they stay open.
-fn Tracker.doubt(edit self, ids: [AttemptId]) {
+fn Tracker.mark_as_maybe_over(edit self, ids: [AttemptId]) {
   proved require every id in ids { id < @attempts.size }
   claim @open == old @open and @crashes == old @crashes
-  claim are_doubted(ids, old @attempts, @attempts)
+  claim are_marked_as_maybe_over(ids, old @attempts, @attempts)
 
   for id in ids { @attempts[id].may_be_over = true }
 }

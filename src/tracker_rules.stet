@@ -439,12 +439,12 @@ spec fn is_waiting(id: Int, attempts: [Attempt], lines: [Line], at: Int) -> Bool
 
 spec fn may_have_finished(attempt: Attempt, lines: [Line], at: Int) -> Bool {
   any earlier, line in lines {
-    attempt.first_line < earlier < at and casts_doubt(line, attempt)
+    attempt.first_line < earlier < at and suggests_it_is_over(line, attempt)
   }
 }
 
 // The line could be the attempt's finishing marker, or its parent going on to another subtest.
-spec fn casts_doubt(line: Line, attempt: Attempt) -> Bool {
+spec fn suggests_it_is_over(line: Line, attempt: Attempt) -> Bool {
   could_finish(line, attempt)
     or (line.event is :run(name) | :retry(name) and is_sibling(attempt, name, line.worker))
 }

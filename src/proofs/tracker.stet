@@ -68,32 +68,32 @@ spec fn could_write_now(id: AttemptId, attempts: [Attempt], worker: Worker?) -> 
     }
 }
 
-spec fn doubts_are_right(attempts: [Attempt], lines: [Line], at: Int) -> Bool {
+spec fn may_be_over_is_right(attempts: [Attempt], lines: [Line], at: Int) -> Bool {
   every attempt in attempts {
     if attempt.ending is :open { attempt.may_be_over == may_have_finished(attempt, lines, at) }
   }
 }
 
-spec fn notes_doubts(before: [Attempt], after: [Attempt], line: Line) -> Bool {
+spec fn notes_what_may_be_over(before: [Attempt], after: [Attempt], line: Line) -> Bool {
   every id, attempt in after {
     if attempt.ending is :open {
       attempt.may_be_over
-        == (id < before.size and (before[id].may_be_over or casts_doubt(line, attempt)))
+        == (id < before.size and (before[id].may_be_over or suggests_it_is_over(line, attempt)))
     }
   }
 }
 
-spec fn are_doubted(ids: [AttemptId], before: [Attempt], after: [Attempt]) -> Bool {
+spec fn are_marked_as_maybe_over(ids: [AttemptId], before: [Attempt], after: [Attempt]) -> Bool {
   after.size == before.size and every id, attempt in after {
     attempt == Attempt { ..before[id], may_be_over: before[id].may_be_over or ids.has(id) }
   }
 }
 
-proof fn doubts_stay_right(before: [Attempt], after: [Attempt], lines: [Line], at: Int) {
+proof fn may_be_over_stays_right(before: [Attempt], after: [Attempt], lines: [Line], at: Int) {
   require 0 <= at < lines.size and every attempt in before { is_before(attempt, at) }
-  require keeps_the_past(before, after, at) and notes_doubts(before, after, lines[at])
-  require doubts_are_right(before, lines, at)
-  claim doubts_are_right(after, lines, at + 1)
+  require keeps_the_past(before, after, at) and notes_what_may_be_over(before, after, lines[at])
+  require may_be_over_is_right(before, lines, at)
+  claim may_be_over_is_right(after, lines, at + 1)
 }
 
 spec fn notes_missing_start(
@@ -159,7 +159,7 @@ proof fn writers_stay_right(
   at: Int,
 ) {
   require 0 <= at < lines.size and every attempt in before { is_before(attempt, at) }
-  require keeps_the_past(before, after, at) and doubts_are_right(before, lines, at)
+  require keeps_the_past(before, after, at) and may_be_over_is_right(before, lines, at)
   require owners_are_the_writers(owners, before, lines, at)
   require if lines[at].event is :message | :crash {
     every id: AttemptId { ids.has(id) == could_write_now(id, before, lines[at].worker) }
