@@ -36,14 +36,14 @@ fn old_readings(attempts: [OldAttempt]) -> Map<Size, Reading> {
 
 fn new_readings(history: History) -> Map<Size, Reading> {
   var readings = Map<Size, Reading>()
-  for id, lines in transcripts.possible_lines(history) {
+  for id, lines in transcripts.lines_by_attempt(history) {
     attempt = history.attempts[id]
     readings[attempt.first_line] = Reading {
       name: attempt.name,
       is_retry: attempt.start is :retry,
       outcome: attempt.outcome(),
-      lines: lines.filter(at => not history.is_uncertain(at)),
-      uncertain_lines: lines.filter(at => history.is_uncertain(at)),
+      lines: lines.certain,
+      uncertain_lines: lines.uncertain,
     }
   }
 

@@ -2,7 +2,7 @@
 import json { Json }
 import ./history { Attempt, AttemptId, Ending, History, Outcome, Start }
 import ./report { Line, Worker }
-import ./transcripts
+import ./transcripts { AttemptLines }
 import ./verdicts { Test, Verdict }
 import ./wording { line_number }
 
@@ -95,7 +95,7 @@ spec fn is_outcome_of(outcome: Outcome, ending: Ending) -> Bool {
 fn document_of(lines: [Line], history: History, tests: [Test]) -> Document {
   claim is_faithful(result, lines, history, tests)
 
-  possible_lines = transcripts.possible_lines(history)
+  by_attempt = transcripts.lines_by_attempt(history)
   Document {
     tests: tests.map(each => TestEntry {
       name: each.name.utf8_lossy(),
@@ -104,7 +104,7 @@ fn document_of(lines: [Line], history: History, tests: [Test]) -> Document {
     }),
     attempts: List.filled_by(
       history.attempts.size,
-      id => attempt_entry(history.attempts[id], possible_lines[id], history),
+      id => attempt_entry(history.attempts[id], by_attempt[id]),
     ),
     crashes: history.crashes.map(crash => CrashEntry {
       line: line_number(crash.line),
@@ -118,7 +118,7 @@ fn document_of(lines: [Line], history: History, tests: [Test]) -> Document {
   }
 }
 
-fn attempt_entry(attempt: Attempt, possible_lines: [Size], history: History) -> AttemptEntry {
+fn attempt_entry(attempt: Attempt, lines: AttemptLines) -> AttemptEntry {
   AttemptEntry {
     name: attempt.name.utf8_lossy(),
     worker: attempt.worker,
@@ -130,8 +130,8 @@ fn attempt_entry(attempt: Attempt, possible_lines: [Size], history: History) -> 
       :finished(_, _) => none
     },
     ended_at: attempt.ending.line().map(line_number),
-    lines: possible_lines.filter(at => not history.is_uncertain(at)).map(line_number),
-    uncertain_lines: possible_lines.filter(at => history.is_uncertain(at)).map(line_number),
+    lines: lines.certain.map(line_number),
+    uncertain_lines: lines.uncertain.map(line_number),
   }
 }
 

@@ -21,15 +21,14 @@ pub fn sections(history: History) -> List<Section> {
   claim is_permutation(in_order(result), range_list(0, history.owners.size))
 
   owners = history.owners
-  possible = possible_lines(history)
   lines = List.filled_by(owners.size, at => Size(at))
   prove lines == range_list(0, owners.size)
   groups = lines.group_by(at => copy owners[at])
-  var all = groups.map((ids, group) => Section {
-    owners: ids,
-    lines: group,
-    elsewhere: if ids is [id] { possible[id].filter(at => history.is_uncertain(at)) } else { [] },
-  })
+  var all = groups.map((ids, group) => Section { owners: ids, lines: group })
+  var attempts = lines_by_attempt(history)
+  for edit section in all {
+    if section.owners is [id] { section.elsewhere = replace(edit attempts[id].uncertain, []) }
+  }
 
   prove every at in 0..owners.size { lines[at] == at and groups.has(owners[at]) }
   prove every ids in owners {
@@ -48,6 +47,21 @@ pub fn sections(history: History) -> List<Section> {
 
   all.sort_by(section => (section.owners.is_empty(), section.owners.size > 1))
   proof each_line_comes_once(all, range_list(0, owners.size))
+  all
+}
+
+// The lines that only this attempt could have written, and those that others could have too.
+pub data AttemptLines { certain: List<Size> = [], uncertain: List<Size> = [] }
+
+pub fn lines_by_attempt(history: History) -> List<AttemptLines> {
+  var all = List.filled(history.attempts.size, AttemptLines {})
+  for at, owners in history.owners {
+    is_uncertain = history.is_uncertain(at)
+    for id in owners {
+      if is_uncertain { all[id].uncertain.push(at) } else { all[id].certain.push(at) }
+    }
+  }
+
   all
 }
 

@@ -24,4 +24,8 @@ test "transcripts come first, and a shared line is in none of them" {
 test "a shared line is possible for each of its owners" {
   history = tracker.track(report.parse("[w1] === RUN   A\n[w2] === RUN   B\nshared\n[w1] own\n"))
   expect possible_lines(history) == [[0, 2, 3], [1, 2]]
+  expect lines_by_attempt(history) == [
+    AttemptLines { certain: [0, 3], uncertain: [2] },
+    AttemptLines { certain: [1], uncertain: [2] },
+  ]
 }
