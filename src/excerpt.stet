@@ -128,31 +128,32 @@ fn may_explain_a_failure(lines: [Line], history: History) -> List<Bool> {
 pub fn other_owners(section: Section, history: History) -> List<OtherOwner> {
   claim every at in section.lines {
     every id in history.owners[at] {
-      section.owners.has(id) or any other in result { other.attempt == id and other.lines.has(at) }
+      id == section.owners.first()
+        or any other in result { other.attempt == id and other.lines.has(at) }
     }
   }
 
   claim every other in result {
-    not section.owners.has(other.attempt) and every at in other.lines {
+    other.attempt != section.owners.first() and every at in other.lines {
       section.lines.has(at) and history.owners[at].has(other.attempt)
     }
   }
 
+  heading_owner = section.owners.first()
   var lines = Map<AttemptId, List<Size>>()
   for at in section.lines {
     for id in history.owners[at] {
-      if not section.owners.has(id) { lines.get_or_insert(id, []).push(at) }
+      if id != heading_owner { lines.get_or_insert(id, []).push(at) }
     }
   }
 
   // This step keeps the proof of the second claim quick.
   prove every id, own in lines {
-    not section.owners.has(id)
-      and every at in own { section.lines.has(at) and history.owners[at].has(id) }
+    id != heading_owner and every at in own { section.lines.has(at) and history.owners[at].has(id) }
   }
 
   var others = lines.map((id, own) => OtherOwner { attempt: id, lines: own })
-  prove every other in others { not section.owners.has(other.attempt) }
+  prove every other in others { other.attempt != section.owners.first() }
   others.sort_by(other => other.attempt)
   others
 }
