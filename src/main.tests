@@ -6,52 +6,49 @@ const sample: Str = embed "../samples/parallel.txt"
 const expected_text: Str = embed "../samples/parallel.expected.txt"
 const expected_failures: Str = embed "../samples/parallel.failures.txt"
 
-fn with_tool(scene: fn()) {
-  scenarios.run(main, autostart: false, files: [("sample", sample)], scene)
+// Runs one command on a new machine, whose disk has just these files.
+pub fn untangle(arguments: Str, input: Str = "", files: [(Str, [u8])] = []) -> CommandResult {
+  var answer = CommandResult {}
+  scenarios.run(main, autostart: false, files: files, () => {
+    answer = run_command(arguments, input: input)
+  })
+
+  answer
 }
 
 test "the sample is read from a file or from standard input" with scenarios {
-  with_tool(() => {
-    expected = CommandResult { exit_code: 1, stdout: expected_text }
-    expect run_command("sample") == expected
-    expect run_command("", input: sample) == expected
-    expect run_command("-", input: sample) == expected
-  })
+  expected = CommandResult { exit_code: 1, stdout: expected_text }
+  expect untangle("sample", files: [("sample", sample)]) == expected
+  expect untangle("", sample) == expected
+  expect untangle("-", sample) == expected
 }
 
 test "each exit code" with scenarios {
-  with_tool(() => {
-    passing = "=== RUN   A\n--- PASS: A (0.0s)\n"
-    flaky = "=== RUN   A\n--- FAIL: A (0.0s)\n=== RETRY A\n--- PASS: A (0.0s)\n"
-    expect run_command("", input: passing).exit_code == 0
-    expect run_command("", input: passing + "[w1] !!! CRASH: idle\n").exit_code == 1
-    expect run_command("", input: flaky).exit_code == 3
-    expect run_command("", input: "[w2] === RUN   B\n=== RETRY A\n--- PASS: A (0.0s)\n").exit_code
-      == 1
-    late = "[w1] === RUN   A\n[w2] === RETRY A\n[w2] --- PASS: A (0.0s)\n[w1] --- FAIL: A (0.0s)\n"
-    expect run_command("", input: late).exit_code == 1
-    expect run_command("") == CommandResult { exit_code: 1, stdout: "No tests\n" }
-    expect run_command("x")
-      == CommandResult { exit_code: 2, stderr: "untangle: \"x\": no such file or folder\n" }
-  })
+  passing = "=== RUN   A\n--- PASS: A (0.0s)\n"
+  flaky = "=== RUN   A\n--- FAIL: A (0.0s)\n=== RETRY A\n--- PASS: A (0.0s)\n"
+  expect untangle("", passing).exit_code == 0
+  expect untangle("", passing + "[w1] !!! CRASH: idle\n").exit_code == 1
+  expect untangle("", flaky).exit_code == 3
+  expect untangle("", "[w2] === RUN   B\n=== RETRY A\n--- PASS: A (0.0s)\n").exit_code == 1
+  late = "[w1] === RUN   A\n[w2] === RETRY A\n[w2] --- PASS: A (0.0s)\n[w1] --- FAIL: A (0.0s)\n"
+  expect untangle("", late).exit_code == 1
+  expect untangle("") == CommandResult { exit_code: 1, stdout: "No tests\n" }
+  expect untangle("x")
+    == CommandResult { exit_code: 2, stderr: "untangle: \"x\": no such file or folder\n" }
 }
 
 test "--compare says whether the old reader agrees" with scenarios {
-  with_tool(() => {
-    expect run_command("--compare", input: "=== RUN   A\n--- FAIL: A (0.0s)\n")
-      == CommandResult { stdout: "The readers agree.\n" }
-    parallel = run_command("--compare sample")
-    expect parallel.exit_code == 1 and parallel.stdout.starts_with("The readers disagree")
-  })
+  expect untangle("--compare", "=== RUN   A\n--- FAIL: A (0.0s)\n")
+    == CommandResult { stdout: "The readers agree.\n" }
+  parallel = untangle("--compare sample", files: [("sample", sample)])
+  expect parallel.exit_code == 1 and parallel.stdout.starts_with("The readers disagree")
 }
 
 test "--json has the same exit code, and doesn't go with --compare" with scenarios {
-  with_tool(() => {
-    result = run_command("--json sample")
-    expect result.exit_code == 1
-    expect json.parse(result.stdout).at("tests").item(0).at("verdict").text() == "passed_on_retry"
-    expect run_command("--json --compare sample").exit_code == 2
-  })
+  result = untangle("--json sample", files: [("sample", sample)])
+  expect result.exit_code == 1
+  expect json.parse(result.stdout).at("tests").item(0).at("verdict").text() == "passed_on_retry"
+  expect untangle("--json --compare sample", files: [("sample", sample)]).exit_code == 2
 }
 
 test "a byte order mark doesn't hide the first test" with scenarios {
@@ -74,9 +71,7 @@ test "a byte order mark doesn't hide the first test" with scenarios {
     3 | --- PASS: B (0.01s)
 
     """
-  with_tool(() => {
-    expect run_command("", input: input) == CommandResult { exit_code: 1, stdout }
-  })
+  expect untangle("", input) == CommandResult { exit_code: 1, stdout }
 }
 
 test "a byte order mark doesn't hide a tag, and a logged message may quote a marker"
@@ -99,9 +94,7 @@ test "a byte order mark doesn't hide a tag, and a logged message may quote a mar
     4 | [w1] --- PASS: A (0.01s)
 
     """
-  with_tool(() => {
-    expect run_command("", input: input) == CommandResult { exit_code: 0, stdout }
-  })
+  expect untangle("", input) == CommandResult { exit_code: 0, stdout }
 }
 
 test "a crash that follows output with no newline is pointed out" with scenarios {
@@ -127,11 +120,9 @@ test "a crash that follows output with no newline is pointed out" with scenarios
     4 | bye[w2] !!! CRASH: killed
 
     """
-  with_tool(() => {
-    expect run_command("", input: input) == CommandResult { exit_code: 4, stdout }
-    expect run_command("--json", input: input).exit_code == 4
-    expect run_command("--compare", input: input).exit_code == 0
-  })
+  expect untangle("", input) == CommandResult { exit_code: 4, stdout }
+  expect untangle("--json", input).exit_code == 4
+  expect untangle("--compare", input).exit_code == 0
 }
 
 test "a marker after a color code, or cut short, is pointed out in a run with a retry"
@@ -165,9 +156,7 @@ test "a marker after a color code, or cut short, is pointed out in a run with a 
     7 | --- FAIL: B (0.
 
     """
-  with_tool(() => {
-    expect run_command("", input: input) == CommandResult { exit_code: 4, stdout }
-  })
+  expect untangle("", input) == CommandResult { exit_code: 4, stdout }
 }
 
 test "a silent test doesn't spoil its worker's next transcript" with scenarios {
@@ -196,11 +185,8 @@ test "a silent test doesn't spoil its worker's next transcript" with scenarios {
     5 | [w1] --- PASS: B (0.01s)
 
     """
-  with_tool(() => {
-    expect run_command("", input: input) == CommandResult { exit_code: 1, stdout }
-    expect run_command("--compare", input: input)
-      == CommandResult { stdout: "The readers agree.\n" }
-  })
+  expect untangle("", input) == CommandResult { exit_code: 1, stdout }
+  expect untangle("--compare", input) == CommandResult { stdout: "The readers agree.\n" }
 }
 
 test "a retry can make up for a test that its worker moved on from" with scenarios {
@@ -235,9 +221,7 @@ test "a retry can make up for a test that its worker moved on from" with scenari
     `{"number":7,"owners":[2],"text":"[w1] --- PASS: B (0.01s)\n"}]}`,
     "\n",
   ].join("")
-  with_tool(() => {
-    expect run_command("--json", input: input) == CommandResult { exit_code: 1, stdout }
-  })
+  expect untangle("--json", input) == CommandResult { exit_code: 1, stdout }
 }
 
 test "a test that its worker moved on from gets no late result, and no later crash" with scenarios {
@@ -291,9 +275,7 @@ test "a test that its worker moved on from gets no late result, and no later cra
     7 | x[w2] --- SKIP: C (0.00s)
 
     """
-  with_tool(() => {
-    expect run_command("", input: input) == CommandResult { exit_code: 1, stdout }
-  })
+  expect untangle("", input) == CommandResult { exit_code: 1, stdout }
 }
 
 test "--test shows a test and its subtests, with the whole report's exit code" with scenarios {
@@ -336,30 +318,24 @@ test "--test shows a test and its subtests, with the whole report's exit code" w
     Lines shown: 8 of 13
 
     """
-  with_tool(() => {
-    expected = CommandResult { exit_code: 1, stdout }
-    expect run_command("--test Cart", input: input) == expected
-    expect run_command("--test Cart/coupon --test Cart --test Cart", input: input) == expected
-  })
+  expected = CommandResult { exit_code: 1, stdout }
+  expect untangle("--test Cart", input) == expected
+  expect untangle("--test Cart/coupon --test Cart --test Cart", input) == expected
 }
 
 test "the first NAME that chooses nothing is an error" with scenarios {
   input = "=== RUN   Cart\n--- PASS: Cart (0.01s)\n"
   name = each("Tax", "Car", "cart", "Cart/", "Cart/x", "", "--json", "a \"b\"")
   also = each("", "--failures")
-  with_tool(() => {
-    expect run_command("{also} --test Cart --test '{name}' --test Also", input: input)
-      == CommandResult { exit_code: 2, stderr: "untangle: no such test: {name}\n" }
-  })
+  expect untangle("{also} --test Cart --test '{name}' --test Also", input)
+    == CommandResult { exit_code: 2, stderr: "untangle: no such test: {name}\n" }
 }
 
 test "an excerpt doesn't go with --json or --compare" with scenarios {
   arguments = "{each("--test A", "--failures")} {each("--json", "--compare")}"
-  with_tool(() => {
-    result = run_command(arguments, input: "=== RUN   A\n--- FAIL: A (0.01s)\n")
-    expect result.exit_code == 2 and result.stdout == ""
-    expect result.stderr.contains("with --json or --compare")
-  })
+  result = untangle(arguments, "=== RUN   A\n--- FAIL: A (0.01s)\n")
+  expect result.exit_code == 2 and result.stdout == ""
+  expect result.stderr.contains("with --json or --compare")
 }
 
 test "an excerpt shows a shared line once, and each of its owners points to it" with scenarios {
@@ -400,20 +376,16 @@ test "an excerpt shows a shared line once, and each of its owners points to it" 
     Lines shown: 6 of 6
 
     """
-  with_tool(() => {
-    expected = CommandResult { exit_code: 1, stdout }
-    expect run_command("--test B --test A", input: input) == expected
-    expect run_command("--test B --failures --test A", input: input) == expected
-    expect run_command("--failures --test B", input: input) == expected
-  })
+  expected = CommandResult { exit_code: 1, stdout }
+  expect untangle("--test B --test A", input) == expected
+  expect untangle("--test B --failures --test A", input) == expected
+  expect untangle("--failures --test B", input) == expected
 }
 
 test "--failures shows what went wrong in the sample, even if a retry made up for it"
     with scenarios {
-  with_tool(() => {
-    expect run_command("--failures sample")
-      == CommandResult { exit_code: 1, stdout: expected_failures }
-  })
+  expect untangle("--failures sample", files: [("sample", sample)])
+    == CommandResult { exit_code: 1, stdout: expected_failures }
 }
 
 test "--failures shows no line of a run that passed" with scenarios {
@@ -431,9 +403,7 @@ test "--failures shows no line of a run that passed" with scenarios {
     Lines shown: 0 of 5
 
     """
-  with_tool(() => {
-    expect run_command("--failures", input: input) == CommandResult { exit_code: 0, stdout }
-  })
+  expect untangle("--failures", input) == CommandResult { exit_code: 0, stdout }
 }
 
 test "--failures shows a line that may hide a marker, with its owners" with scenarios {
@@ -468,9 +438,7 @@ test "--failures shows a line that may hide a marker, with its owners" with scen
     Lines shown: 4 of 9
 
     """
-  with_tool(() => {
-    expect run_command("--failures", input: input) == CommandResult { exit_code: 4, stdout }
-  })
+  expect untangle("--failures", input) == CommandResult { exit_code: 4, stdout }
 }
 
 test "--failures shows a build error" with scenarios {
@@ -491,16 +459,12 @@ test "--failures shows a build error" with scenarios {
     Lines shown: 2 of 2
 
     """
-  with_tool(() => {
-    expect run_command("--failures", input: input) == CommandResult { exit_code: 1, stdout }
-  })
+  expect untangle("--failures", input) == CommandResult { exit_code: 1, stdout }
 }
 
 test "--failures counts the lines of an empty report" with scenarios {
-  with_tool(() => {
-    expect run_command("--failures")
-      == CommandResult { exit_code: 1, stdout: "No tests\n\nLines shown: 0 of 0\n" }
-  })
+  expect untangle("--failures")
+    == CommandResult { exit_code: 1, stdout: "No tests\n\nLines shown: 0 of 0\n" }
 }
 
 test "--known changes only the exit code of --json" with scenarios {
@@ -512,10 +476,8 @@ test "--known changes only the exit code of --json" with scenarios {
     `"text":"=== RUN   Tax\n"},{"number":2,"owners":[0],"text":"--- FAIL: Tax (0.02s)\n"}]}`,
     "\n",
   ].join("")
-  with_tool(() => {
-    expect run_command("--json --known Tax", input: input) == CommandResult { exit_code: 3, stdout }
-    expect run_command("--json", input: input) == CommandResult { exit_code: 1, stdout }
-  })
+  expect untangle("--json --known Tax", input) == CommandResult { exit_code: 3, stdout }
+  expect untangle("--json", input) == CommandResult { exit_code: 1, stdout }
 }
 
 test "a known test may pass, and a known NAME may cover nothing" with scenarios {
@@ -529,10 +491,7 @@ test "a known test may pass, and a known NAME may cover nothing" with scenarios 
     2 | --- PASS: Tax (0.02s)
 
     """
-  with_tool(() => {
-    expect run_command("--known Tax --known Gone", input: input)
-      == CommandResult { exit_code: 0, stdout }
-  })
+  expect untangle("--known Tax --known Gone", input) == CommandResult { exit_code: 0, stdout }
 }
 
 const tax_fails = """
@@ -546,18 +505,14 @@ const tax_fails = """
 
 test "a known NAME that's only like a failed test's changes nothing" with scenarios {
   name = each("Ta", "tax", "Tax/", "Tax/x", "", "--json", "Cart")
-  with_tool(() => {
-    result = run_command("--known '{name}'", input: tax_fails)
-    expect result.exit_code == 1 and result == run_command("", input: tax_fails)
-  })
+  result = untangle("--known '{name}'", tax_fails)
+  expect result.exit_code == 1 and result == untangle("", tax_fails)
 }
 
 test "--known doesn't go with --compare" with scenarios {
-  with_tool(() => {
-    result = run_command("--known Tax --compare", input: tax_fails)
-    expect result.exit_code == 2 and result.stdout == ""
-    expect result.stderr.contains("--known doesn't go with --compare")
-  })
+  result = untangle("--known Tax --compare", tax_fails)
+  expect result.exit_code == 2 and result.stdout == ""
+  expect result.stderr.contains("--known doesn't go with --compare")
 }
 
 test "a known failure is marked in the summary, and is still reported as failed" with scenarios {
@@ -576,9 +531,7 @@ test "a known failure is marked in the summary, and is still reported as failed"
     4 | [w2] --- FAIL: Tax (0.02s)
 
     """
-  with_tool(() => {
-    expect run_command("--known Tax", input: tax_fails) == CommandResult { exit_code: 3, stdout }
-  })
+  expect untangle("--known Tax", tax_fails) == CommandResult { exit_code: 3, stdout }
 }
 
 test "a known NAME covers neither a longer name nor its parent" with scenarios {
@@ -617,10 +570,8 @@ test "a known NAME covers neither a longer name nor its parent" with scenarios {
     7 |     --- FAIL: Sync/upload (0.01s)
 
     """
-  with_tool(() => {
-    expect run_command("--known Tax --known Sync/upload", input: input)
-      == CommandResult { exit_code: 1, stdout }
-  })
+  expect untangle("--known Tax --known Sync/upload", input)
+    == CommandResult { exit_code: 1, stdout }
 }
 
 test "a known NAME covers its subtests, and --failures still shows them" with scenarios {
@@ -660,10 +611,7 @@ test "a known NAME covers its subtests, and --failures still shows them" with sc
     Lines shown: 8 of 10
 
     """
-  with_tool(() => {
-    expect run_command("--failures --known Sync", input: input)
-      == CommandResult { exit_code: 3, stdout }
-  })
+  expect untangle("--failures --known Sync", input) == CommandResult { exit_code: 3, stdout }
 }
 
 test "an interrupted test is never a known failure" with scenarios {
@@ -688,10 +636,7 @@ test "an interrupted test is never a known failure" with scenarios {
     4 |     waiting
 
     """
-  with_tool(() => {
-    expect run_command("--known Tax --known Sync", input: input)
-      == CommandResult { exit_code: 1, stdout }
-  })
+  expect untangle("--known Tax --known Sync", input) == CommandResult { exit_code: 1, stdout }
 }
 
 test "a crash makes the run red, even in a known failure" with scenarios {
@@ -718,9 +663,7 @@ test "a crash makes the run red, even in a known failure" with scenarios {
     4 | [w2] --- FAIL: Tax (0.02s)
 
     """
-  with_tool(() => {
-    expect run_command("--known Tax", input: input) == CommandResult { exit_code: 1, stdout }
-  })
+  expect untangle("--known Tax", input) == CommandResult { exit_code: 1, stdout }
 }
 
 test "--test marks a known failure that it doesn't choose" with scenarios {
@@ -736,12 +679,9 @@ test "--test marks a known failure that it doesn't choose" with scenarios {
     Lines shown: 2 of 5
 
     """
-  with_tool(() => {
-    expect run_command("--test Cart --known Tax", input: tax_fails)
-      == CommandResult { exit_code: 3, stdout }
-    expect run_command("--test Gone --known Gone", input: tax_fails)
-      == CommandResult { exit_code: 2, stderr: "untangle: no such test: Gone\n" }
-  })
+  expect untangle("--test Cart --known Tax", tax_fails) == CommandResult { exit_code: 3, stdout }
+  expect untangle("--test Gone --known Gone", tax_fails)
+    == CommandResult { exit_code: 2, stderr: "untangle: no such test: Gone\n" }
 }
 
 table TestName | text: Str {
@@ -792,18 +732,16 @@ test "--known does what a slow model does to the answer without it" (stories: St
   input = stories.map(((name, story)) => story.lines.replace("@", name.text)).join("")
   names = each("A", "A/x", "AB A/x/y Gone").words().list()
   known = names.map(name => "--known {name}").join(" ")
-  with_tool(() => {
-    full = run_command("", input: input)
-    ends_open = full.stdout.contains("with no finishing marker of its own")
-    for options in ["", "--failures", "--test A"] {
-      expect run_command("{options} {known}", input: input)
-        == model_known(run_command(options, input: input), names, ends_open)
-    }
+  full = untangle("", input)
+  ends_open = full.stdout.contains("with no finishing marker of its own")
+  for options in ["", "--failures", "--test A"] {
+    expect untangle("{options} {known}", input)
+      == model_known(untangle(options, input), names, ends_open)
+  }
 
-    exit_code = model_known(full, names, ends_open).exit_code
-    expect run_command("--json {known}", input: input)
-      == CommandResult { ..run_command("--json", input: input), exit_code }
-  })
+  exit_code = model_known(full, names, ends_open).exit_code
+  expect untangle("--json {known}", input)
+    == CommandResult { ..untangle("--json", input), exit_code }
 }
 
 test "a report that lost its top exits with 4, and --failures shows why" with scenarios {
@@ -828,9 +766,7 @@ test "a report that lost its top exits with 4, and --failures shows why" with sc
     Lines shown: 2 of 4
 
     """
-  with_tool(() => {
-    expect run_command("--failures", input: input) == CommandResult { exit_code: 4, stdout }
-  })
+  expect untangle("--failures", input) == CommandResult { exit_code: 4, stdout }
 }
 
 test "a missing start is noted after the hidden markers" with scenarios {
@@ -866,9 +802,7 @@ test "a missing start is noted after the hidden markers" with scenarios {
     5 |     --- PASS: A/x (0.01s)
 
     """
-  with_tool(() => {
-    expect run_command("", input: input) == CommandResult { exit_code: 4, stdout }
-  })
+  expect untangle("", input) == CommandResult { exit_code: 4, stdout }
 }
 
 test "--json lists the lines that lack a start, and --known doesn't let them through"
@@ -895,9 +829,7 @@ test "--json lists the lines that lack a start, and --known doesn't let them thr
     `"text":"[w3] --- FAIL: Tax (0.02s)\n"}]}`,
     "\n",
   ].join("")
-  with_tool(() => {
-    expect run_command("--json --known Tax", input: input) == CommandResult { exit_code: 4, stdout }
-  })
+  expect untangle("--json --known Tax", input) == CommandResult { exit_code: 4, stdout }
 }
 
 test "--known doesn't let through a run that ends with an attempt open" with scenarios {
@@ -919,9 +851,7 @@ test "--known doesn't let through a run that ends with an attempt open" with sce
     3 | [w2] --- FAIL: Tax (0.01s)
 
     """
-  with_tool(() => {
-    expect run_command("--known Tax", input: input) == CommandResult { exit_code: 1, stdout }
-  })
+  expect untangle("--known Tax", input) == CommandResult { exit_code: 1, stdout }
 }
 
 test "a known failure may have an attempt that was interrupted earlier" with scenarios {
@@ -943,9 +873,7 @@ test "a known failure may have an attempt that was interrupted earlier" with sce
     3 | --- FAIL: Tax (0.01s)
 
     """
-  with_tool(() => {
-    expect run_command("--known Tax", input: input) == CommandResult { exit_code: 3, stdout }
-  })
+  expect untangle("--known Tax", input) == CommandResult { exit_code: 3, stdout }
 }
 
 test "a dead worker's stack trace is shown with the test that it was running" with scenarios {
@@ -973,10 +901,8 @@ test "a dead worker's stack trace is shown with the test that it was running" wi
     Lines shown: 3 of 5
 
     """
-  with_tool(() => {
-    expect run_command("--failures", input: input) == CommandResult { exit_code: 1, stdout }
-    expect run_command("--test B", input: input) == CommandResult { exit_code: 1, stdout }
-  })
+  expect untangle("--failures", input) == CommandResult { exit_code: 1, stdout }
+  expect untangle("--test B", input) == CommandResult { exit_code: 1, stdout }
 }
 
 test "a trace may be from any crash since the last start or finishing marker" with scenarios {
@@ -1043,9 +969,7 @@ test "a trace may be from any crash since the last start or finishing marker" wi
     11 | later
 
     """
-  with_tool(() => {
-    expect run_command("", input: input) == CommandResult { exit_code: 1, stdout }
-  })
+  expect untangle("", input) == CommandResult { exit_code: 1, stdout }
 }
 
 test "a trace stays outside any test if none is open" with scenarios {
@@ -1077,9 +1001,7 @@ test "a trace stays outside any test if none is open" with scenarios {
     Lines shown: 4 of 4
 
     """
-  with_tool(() => {
-    expect run_command("--failures", input: input) == CommandResult { exit_code: 1, stdout }
-  })
+  expect untangle("--failures", input) == CommandResult { exit_code: 1, stdout }
 }
 
 test "a file keeps its CR LF endings, and its last line gets a newline" with scenarios {
@@ -1104,10 +1026,7 @@ test "a file keeps its CR LF endings, and its last line gets a newline" with sce
     5 | [w2] --- PASS: Cart (0.01s)
 
     """
-  with_tool(() => {
-    scenarios.write_file("run.txt", input)
-    expect run_command("run.txt") == CommandResult { exit_code: 3, stdout }
-  })
+  expect untangle("run.txt", files: [("run.txt", input)]) == CommandResult { exit_code: 3, stdout }
 }
 
 test "--compare lists each attempt that the readers differ on" with scenarios {
@@ -1135,9 +1054,7 @@ test "--compare lists each attempt that the readers differ on" with scenarios {
       new: no attempt
 
     """
-  with_tool(() => {
-    expect run_command("--compare", input: input) == CommandResult { exit_code: 1, stdout }
-  })
+  expect untangle("--compare", input) == CommandResult { exit_code: 1, stdout }
 }
 
 test "--failures shows a subtest that its parent's retry didn't run again" with scenarios {
@@ -1175,9 +1092,7 @@ test "--failures shows a subtest that its parent's retry didn't run again" with 
     Lines shown: 6 of 10
 
     """
-  with_tool(() => {
-    expect run_command("--failures", input: input) == CommandResult { exit_code: 1, stdout }
-  })
+  expect untangle("--failures", input) == CommandResult { exit_code: 1, stdout }
 }
 
 test "--json gives a crash's suspects, and a subtest within a retry" with scenarios {
@@ -1208,9 +1123,7 @@ test "--json gives a crash's suspects, and a subtest within a retry" with scenar
     `{"number":6,"owners":[2],"text":"[w1] --- PASS: A (0.01s)\n"}]}`,
     "\n",
   ].join("")
-  with_tool(() => {
-    expect run_command("--json", input: input) == CommandResult { exit_code: 1, stdout }
-  })
+  expect untangle("--json", input) == CommandResult { exit_code: 1, stdout }
 }
 
 test "a crashed worker's result doesn't pass a test that began before the crash" with scenarios {
@@ -1236,9 +1149,7 @@ test "a crashed worker's result doesn't pass a test that began before the crash"
     3 | [w1] --- PASS: A (0.01s)
 
     """
-  with_tool(() => {
-    expect run_command("", input: input) == CommandResult { exit_code: 1, stdout }
-  })
+  expect untangle("", input) == CommandResult { exit_code: 1, stdout }
 }
 
 test "--test names the other owners in the order that they began" with scenarios {
@@ -1266,9 +1177,7 @@ test "--test names the other owners in the order that they began" with scenarios
     Lines shown: 3 of 7
 
     """
-  with_tool(() => {
-    expect run_command("--test A/x", input: input) == CommandResult { exit_code: 1, stdout }
-  })
+  expect untangle("--test A/x", input) == CommandResult { exit_code: 1, stdout }
 }
 
 test "a subtest that's retried without its parent lacks a start" with scenarios {
@@ -1298,14 +1207,10 @@ test "a subtest that's retried without its parent lacks a start" with scenarios 
     Lines shown: 3 of 6
 
     """
-  with_tool(() => {
-    expect run_command("--failures", input: input) == CommandResult { exit_code: 4, stdout }
-  })
+  expect untangle("--failures", input) == CommandResult { exit_code: 4, stdout }
 }
 
 test "a missing file is named in the error" with scenarios {
   stderr = "untangle: \"absent.txt\": no such file or folder\n"
-  with_tool(() => {
-    expect run_command("absent.txt") == CommandResult { exit_code: 2, stderr }
-  })
+  expect untangle("absent.txt") == CommandResult { exit_code: 2, stderr }
 }
