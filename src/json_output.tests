@@ -1,4 +1,4 @@
-import ./reports { jumbled_report }
+import ./generators { jumbled_report }
 import ./tracker
 
 fn output_for(input: [u8]) -> Text {

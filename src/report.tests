@@ -1,5 +1,5 @@
 import random
-import ./reports { jumbled_report }
+import ./generators { jumbled_report }
 
 fn event_of(text: Str) -> Event { parse_line(text).event }
 

@@ -1,7 +1,7 @@
 import system { FakeStdout }
 import ./analysis { Analysis }
 import ./report
-import ./reports { jumbled_report }
+import ./generators { Piece, joined, jumbled_report }
 import ./tracker
 
 with Stdout, Console = FakeStdout.new()
@@ -41,34 +41,6 @@ test "each way of being interrupted is explained" {
     5 | --- SKIP: B (0.0s)
 
     """
-}
-
-table Fragment | text: Str {
-  tag_1        | "[w1] "
-  tag_2        | "[w2] "
-  run_a        | "=== RUN   A\n"
-  run_b        | "=== RUN   B\r\n"
-  subtest      | "    === RUN   A/x\n"
-  retry        | "=== RETRY "
-  pass_a       | "--- PASS: A (0.0s)\n"
-  fail_b       | "--- FAIL: B (0.0s)\n"
-  crash        | "!!! CRASH: killed\n"
-  numbered     | "1 | forged\n"
-  line_end     | "\n"
-}
-
-type Piece = fragment(Fragment) | byte(u8)
-
-fn joined(pieces: [Piece]) -> List<u8> {
-  var input = List<u8>()
-  for piece in pieces {
-    match piece {
-      :fragment(fragment) => input.extend(fragment.text)
-      :byte(byte) => input.push(byte)
-    }
-  }
-
-  input
 }
 
 test "the numbered rows give back the report, each line once" (pieces: List<Piece>) {
