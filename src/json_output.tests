@@ -1,10 +1,9 @@
+import ./analysis { Analysis }
 import ./generators { jumbled_report }
-import ./tracker
 
 fn output_for(input: [u8]) -> Text {
-  lines = report.parse(input)
-  history = tracker.track(lines)
-  encode(lines, history, verdicts.judge(history.attempts))
+  Analysis { lines, history, tests, .. } = analysis.analyze(input)
+  encode(lines, history, tests)
 }
 
 test "every field" {

@@ -1,7 +1,7 @@
 // Simulates whole runs, has the Go writer report them, and checks what's read against what
 // happened.
 import random
-import ./analysis
+import ./analysis { Analysis }
 import ./comparison
 import ./excerpt
 import ./history { History, Outcome }
@@ -9,7 +9,6 @@ import ./old_reader { OldReader }
 import ./old_writer { Action, OldWriter, Step }
 import ./report { Finish }
 import ./tracker
-import ./verdicts
 
 const names: List<Text> = ["A", "AB", "b (1.0s)"]
 const printed: List<Text> = ["", "hello", "    indented", "[INFO] ready", "--- PASS: A"]
@@ -248,14 +247,13 @@ test "the readers agree on one worker's run, even if its tests go silent" (seed:
 
 test "whichever tags are lost, nothing that went wrong is reported as passed" (seed: u64) {
   run = simulate_run(seed, each(2, 4), :some_lost)
-  history = tracker.track(report.parse(run.report()))
+  Analysis { history, tests, .. } = analysis.analyze(run.report())
   for attempt in history.attempts {
     if attempt.start is not :missing and attempt.outcome() is not :interrupted {
       expect attempt.outcome() == run.attempts[attempt.first_line].outcome
     }
   }
 
-  tests = verdicts.judge(history.attempts)
   for _, real in run.attempts {
     if real.outcome is :passed | :skipped { continue }
     expect tests.any(
@@ -266,7 +264,7 @@ test "whichever tags are lost, nothing that went wrong is reported as passed" (s
 
 test "a test that went wrong, and never passed after that, is still failing" (seed: u64) {
   run = simulate_run(seed, each(2, 4), each(Tags.kept, Tags.some_lost))
-  tests = verdicts.judge(tracker.track(report.parse(run.report())).attempts)
+  tests = analysis.analyze(run.report()).tests
   for _, real in run.attempts {
     if real.outcome is :passed | :skipped { continue }
     passed_later = run.attempts.any(
@@ -282,7 +280,7 @@ test "a test that went wrong, and never passed after that, is still failing" (se
   }
 }
 
-fn shown_lines(found: analysis.Analysis, failures: Bool, tests: [Text]) -> List<Size> {
+fn shown_lines(found: Analysis, failures: Bool, tests: [Text]) -> List<Size> {
   choice = excerpt.Choice { failures, names: Set.of(tests.map(name => copy name.bytes)) }
   excerpt.sections(choice, found.lines, found.history).flat_map(each => copy each.lines)
 }

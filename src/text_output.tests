@@ -1,15 +1,13 @@
 import system { FakeStdout }
 import ./analysis { Analysis }
-import ./report
 import ./generators { Piece, joined, jumbled_report }
 import ./tracker
 
 with Stdout, Console = FakeStdout.new()
 
 fn output_for(input: [u8]) -> List<u8> {
-  lines = report.parse(input)
-  history = tracker.track(lines)
-  print(lines, history, verdicts.judge(history.attempts), Set())
+  Analysis { lines, history, tests, .. } = analysis.analyze(input)
+  print(lines, history, tests, Set())
   copy Stdout.out
 }
 

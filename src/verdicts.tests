@@ -1,5 +1,4 @@
-import ./report
-import ./tracker
+import ./analysis
 
 const run = "=== RUN   A\n"
 const retry = "=== RETRY A\n"
@@ -7,9 +6,7 @@ const passes = "--- PASS: A (0.0s)\n"
 const failure = "--- FAIL: A (0.0s)\n"
 const skips = "--- SKIP: A (0.0s)\n"
 
-fn tests_of(lines: [Str]) -> List<Test> {
-  judge(tracker.track(report.parse(lines.join(""))).attempts)
-}
+fn tests_of(lines: [Str]) -> List<Test> { analysis.analyze(lines.join("")).tests }
 
 fn first_verdict(lines: [Str]) -> Verdict { tests_of(lines)[0].verdict }
 
