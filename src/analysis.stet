@@ -54,6 +54,8 @@ pub fn analyze(input: [u8], known: Set<Name> = Set()) -> Analysis {
   // These two steps keep the proof quick, by coming before the facts about the status.
   proof owners_move_on(lines, history)
   prove no_abandoned_test_passes(lines, history.attempts, tests)
+
+  // The status goes by the list of gaps, and its table by the lines themselves.
   prove history.gaps.hidden_markers.is_empty()
     == every line in lines { not report.could_hide_a_marker(line) }
   status = exit_status.decide(history, tests, known)

@@ -87,6 +87,7 @@ pub fn sections(choice: Choice, lines: [Line], history: History) -> List<Section
     if not other_lines.is_empty() { all.push(Section { owners: [], lines: other_lines }) }
   }
 
+  // So the sections divide up just the lines that are to be shown.
   prove every at in 0..lines.size {
     if is_shown(at, choice, lines, history) {
       any section in all {

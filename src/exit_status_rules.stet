@@ -37,7 +37,6 @@ pub proof fn clean_runs_get_code_0(input: [u8], known: Set<Name>) {
 
   if analyze(input, known) returns found and is_clean_run(found.lines, found.history.attempts) {
     no_trouble_without_a_marker(found.lines, found.history.attempts)
-    prove found.history.crashes.is_empty() and not found.history.attempts.is_empty()
   }
 }
 

@@ -92,7 +92,6 @@ fn print_pages(
 
   // The text is those pages between two that have no rows.
   proof rows_add_up(pages, sections, view, lines, history)
-  proof page.rows_of_both(top.bytes, pages.flat_map(bytes => bytes))
   proof page.rows_of_both(top.bytes + pages.flat_map(bytes => bytes), bottom.bytes)
 }
 

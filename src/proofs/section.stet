@@ -18,9 +18,7 @@ proof fn line_is_counted_once(all: [Section], at: Size) {
 
   if all.last() is some(last) {
     line_is_counted_once(all[..all.size - 1], at)
-    prove in_order(all) == in_order(all[..all.size - 1]) + last.lines
     picked = last.lines.map(line => Int(line))
-    prove picked.has(at) == last.lines.has(at)
     prove picked.count_of(at) <= 1
   }
 }
@@ -42,6 +40,5 @@ pub proof fn each_line_comes_once(all: [Section], shown: [Int]) {
 
   prove every at in in_order(all) + shown { in_order(all).count_of(at) == shown.count_of(at) } by {
     line_is_counted_once(all, at)
-    prove shown.count_of(at) <= 1
   }
 }

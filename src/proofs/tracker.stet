@@ -166,22 +166,6 @@ proof fn writers_stay_right(
   }
 
   claim owners_are_the_writers(owners + [ids], after, lines, at + 1)
-
-  prove every id: AttemptId {
-    could_write(id, before, lines, at) == could_write_now(id, before, lines[at].worker)
-  }
-
-  prove every done in 0..=at {
-    every id: AttemptId {
-      is_waiting(id, after, lines, done) == is_waiting(id, before, lines, done)
-    }
-  }
-
-  prove every done in 0..=at {
-    every id: AttemptId {
-      could_write(id, after, lines, done) == could_write(id, before, lines, done)
-    }
-  }
 }
 
 spec fn adds_crash(before: Tracker, after: Tracker, worker: Worker?, at: Int) -> Bool {
