@@ -115,7 +115,8 @@ fn may_explain_a_failure(lines: [Line], history: History) -> List<Bool> {
       result[at]
         == (history.owners[at].is_empty()
           or lines[at].event is :crash
-          or history.gaps.lines().has(at))
+          or history.gaps.hidden_markers.has(at)
+          or history.gaps.missing_starts.has(at))
     }
   }
 
