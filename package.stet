@@ -4,7 +4,8 @@ stet 55 sha384:26ddffcae810c9e652173bd82c143449b901fbec22662ef3d37be99e9c436ea6b
 limits src/main.stet
   may read args
 
-// Only --compare calls Go, so its process starts with that call and not with the program.
+// Only --compare calls Go, so its process starts with that call. But no run starts without the Go
+// helper's folder, which the build puts beside the program.
 foreign src/old_reader sandboxed per call
 
 foreign src/old_writer sandboxed
