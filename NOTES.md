@@ -19,9 +19,9 @@ None.
    the outer test interrupted there.
 7. Except under `--compare`, the exit code never hides trouble. A crash, an attempt that's still open
    when the report ends, an interrupted test, or a failed test that no `--known` covers makes it 1.
-   Otherwise a gap makes it 4, and every gap is named. Failing that, a known failure or a successful
-   retry makes it 3, so that CI can choose whether they fail the build. A known failure is still
-   reported as failed.
+   Otherwise a gap makes it 4. Failing that, a known failure or a successful retry makes it 3, so that
+   CI can choose whether they fail the build. Whatever the code, every gap is named, and a known
+   failure is still reported as failed.
 8. Once a worker has moved on, the attempts known to be on it own no later line, and a test that it
    left unfinished is never plainly passed.
 9. However long their logged lines, workers that share a pipe get the same verdicts as with a file.
